@@ -1,0 +1,78 @@
+// What one place goes through on all of the tested tracks together.
+import ./clock { Hour, Minute, forecast_hours, step_count, steps_per_hour }
+import ./closure { Closure, Winds, closure_of, covers, is_tight }
+
+pub type Exposure {
+  pub readonly by_track: List<Winds>,
+  pub readonly limit: Int,
+  // In each step, the strongest wind that any track brings.
+  pub readonly worst: Winds,
+  pub readonly closure: Closure?,
+}
+  claim is_worst_of(@worst, @by_track)
+  claim covers(@closure, @worst, @limit) and is_tight(@closure, @worst, @limit)
+
+spec fn is_worst_of(worst: [Int], by_track: [Winds]) -> Bool {
+  every step in 0..step_count {
+    (every winds in by_track { winds[step] <= worst[step] })
+      and (any winds in by_track { winds[step] == worst[step] })
+  }
+}
+
+pub fn Exposure.new(take by_track: List<Winds>, limit: Int) -> Exposure {
+  require by_track.size > 0
+  claim result.by_track == by_track and result.limit == limit
+
+  worst = List.filled_by(step_count, step => strongest(by_track, step))
+  closure = closure_of(worst, limit)
+  Exposure { by_track, limit, worst, closure }
+}
+
+fn strongest(by_track: [Winds], step: Int) -> Int {
+  var most = by_track[0][step]
+  for winds in by_track { most = max(most, winds[step]) }
+  most
+}
+
+// The wind is below the limit on every tested track, from one hour until another.
+pub spec fn Exposure.is_calm(self, from: Int, until: Int) -> Bool {
+  every winds in @by_track {
+    every step, wind in winds {
+      if from * steps_per_hour <= step < until * steps_per_hour { wind < @limit }
+    }
+  }
+}
+
+pub fn Exposure.stays_open(self) -> Bool {
+  claim result == @is_calm(0, forecast_hours)
+
+  @closure is none
+}
+
+// The hour from which the place is open for the rest of the forecast.
+pub fn Exposure.clear_from(self) -> Hour {
+  claim @is_calm(result, forecast_hours)
+  claim result == 0 or not @is_calm(result - 1, result)
+
+  @closure?.reopens else 0
+}
+
+pub fn Exposure.is_closed_at(self, minute: Minute) -> Bool {
+  claim if not result { @is_calm(minute / 60, minute / 60 + 1) }
+
+  closed = @closure else return false
+  closed.closes * 60 <= minute and (minute < closed.reopens * 60 or closed.is_open_ended())
+}
+
+pub fn Exposure.peak(self) -> Int { @worst.max() else panic("a forecast has steps") }
+
+// The first whole hour by which the strongest wind is over.
+pub fn Exposure.peak_over(self) -> Hour {
+  peak = @peak()
+  last = @worst.find_last_where(wind => wind == peak) else panic("the peak is in some step")
+  (last + 1).ceil_div(steps_per_hour)
+}
+
+pub fn Exposure.closing_track_count(self) -> Int {
+  @by_track.count(winds => winds.any(wind => wind >= @limit))
+}

@@ -1,0 +1,20 @@
+import ./samples { blow }
+
+test "a place closes for the earliest track, and reopens after the latest" {
+  exposure = Exposure([blow(70, 630, 900), blow(40, 0, 3000), blow(95, 800, 1210)], 60)
+  expect exposure.closure == Closure { closes: 10, reopens: 21 }
+  expect exposure.clear_from() == 21 and not exposure.stays_open()
+  expect exposure.peak() == 95 and exposure.peak_over() == 21
+  expect exposure.closing_track_count() == 2
+  expect [599, 600, 1259, 1260].map(at => exposure.is_closed_at(at)) == [false, true, true, false]
+}
+
+test "a place that's windy as the forecast ends is still closed in its last minute" {
+  exposure = Exposure([blow(70, 5000, 5760)], 60)
+  expect exposure.clear_from() == 96 and exposure.is_closed_at(5760)
+}
+
+test "a place that no track closes is clear from the start" {
+  exposure = Exposure([blow(59, 0, 5760)], 60)
+  expect exposure.stays_open() and exposure.clear_from() == 0 and not exposure.is_closed_at(0)
+}
