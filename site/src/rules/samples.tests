@@ -1,8 +1,17 @@
-// Winds for tests to build on.
+// Winds and tracks for tests to build on.
 import ./clock { step_count, step_minutes }
 import ./closure { Winds }
+import ./track { Track, Waypoint }
 
 // A light breeze, but for a blow of this strength from one minute until another.
 pub fn blow(wind: Int, from: Int, until: Int) -> Winds {
   List.filled_by(step_count, step => if from <= step * step_minutes < until { wind } else { 10 })
+}
+
+// A round storm of 220 km/h that goes due west from x = 1080 at 10 km/h, with gales out to 100 km.
+pub fn westward(y: Int) -> Track {
+  Track([
+    Waypoint { hour: 0, x: 1080, y, strength: 220, radii: [100; 4] },
+    Waypoint { hour: 96, x: 120, y, strength: 220, radii: [100; 4] },
+  ])
 }
