@@ -1,0 +1,51 @@
+// Every place's winds and closure, over all of the tested tracks.
+import json { Json }
+import ./closure { Winds }
+import ./course { Course }
+import ./exposure { Exposure }
+import ./islands { Depot, District, Ferry, Place }
+
+pub const lowest_limit = 40
+pub const highest_limit = 120
+pub type Limit = Int where lowest_limit <= it <= highest_limit
+
+// The winds at which work stops, in km/h. The crews' limit is for districts and depots alike.
+pub data Limits { crews: Limit = 60, ferries: Limit = 50 }
+pub Limits is Json
+
+pub fn Limits.at(self, place: Place) -> Limit {
+  if place is :ferry(_) { @ferries } else { @crews }
+}
+
+pub type Survey { districts: List<Exposure>, depots: List<Exposure>, ferries: List<Exposure> }
+
+pub fn Survey.new(courses: [Course], limits: Limits) -> Survey {
+  require courses.size > 0
+  claim every place: Place {
+    result.at(place).by_track == winds_at(place, courses)
+      and result.at(place).limit == limits.at(place)
+  }
+
+  Survey.of(place => Exposure(winds_at(place, courses), limits.at(place)))
+}
+
+pub fn Survey.of(exposure_at: fn(Place) -> Exposure) -> Survey {
+  Survey {
+    districts: District.all.map(district => exposure_at(:district(district))),
+    depots: Depot.all.map(depot => exposure_at(:depot(depot))),
+    ferries: Ferry.all.map(ferry => exposure_at(:ferry(ferry))),
+  }
+}
+
+pub fn Survey.at(self, place: Place) -> read Exposure {
+  match place {
+    :district(district) => @districts[Int(district)]
+    :depot(depot) => @depots[Int(depot)]
+    :ferry(ferry) => @ferries[Int(ferry)]
+  }
+}
+
+pub fn winds_at(place: Place, courses: [Course]) -> List<Winds> {
+  spots = place.spots()
+  courses.map(course => course.winds_over(spots))
+}

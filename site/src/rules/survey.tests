@@ -1,0 +1,46 @@
+import ./closure { Closure }
+import ./course { Shift }
+import ./samples { westward }
+
+fn survey_along(y: Int, error: Int, limits: Limits = Limits {}) -> Survey {
+  Survey(Shift.all.map(shift => Course(westward(y), shift, error)), limits)
+}
+
+test "a depot on the track is closed for ten hours each side of the eye" {
+  // The eye passes Galang works, at x = 668, at 41:12.
+  survey = survey_along(355, 0)
+  expect survey.at(:depot(:galang_works)).closure == Closure { closes: 31, reopens: 52 }
+  expect survey.at(:depot(:galang_works)).peak() == 220
+  expect survey.at(:depot(:pandi_camp)).stays_open()
+}
+
+test "a ferry is closed while any of its route is at the ferries' own limit" {
+  // It runs from x = 495 to x = 405. Winds of 40 km/h reach 122 km, which is from 46:17 to 79:43.
+  survey = survey_along(375, 0, limits: Limits { crews: 120, ferries: 40 })
+  expect survey.at(:ferry(:faro_kessa)).closure == Closure { closes: 46, reopens: 80 }
+}
+
+test "forecast error closes a depot that the forecast track misses" {
+  expect survey_along(500, 0).at(:depot(:galang_works)).stays_open()
+  expect survey_along(500, 40).at(:depot(:galang_works)).closing_track_count() == 1
+}
+
+test "no minute's wind is at the limit outside a closure, on a track that's bent and fast" (
+  x: u8,
+  y: u8,
+  hour: u8,
+  radius: u8,
+  place: Place,
+) {
+  var track = westward(400)
+  track.add_after(0, Int(x) * 4, Int(y) * 3)
+  track.set_hour(1, Int(hour) % 96)
+  track.set_radius(1, :south_west, radius)
+  course = Course(track, :left, 30)
+  exposure = Exposure(winds_at(place, [course]), 60)
+  for minute in 0..=96 * 60 {
+    if course.storm_at(minute).wind_at(place.position()) >= 60.0 {
+      expect exposure.is_closed_at(minute)
+    }
+  }
+}
