@@ -51,8 +51,7 @@ pub fn Exposure.stays_open(self) -> Bool {
 
 // The hour from which the place is open for the rest of the forecast.
 pub fn Exposure.clear_from(self) -> Hour {
-  claim @is_calm(result, forecast_hours)
-  claim result == 0 or not @is_calm(result - 1, result)
+  claim every hour: Hour { @is_calm(hour, forecast_hours) == (hour >= result) }
 
   @closure?.reopens else 0
 }

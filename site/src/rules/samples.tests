@@ -1,6 +1,9 @@
-// Winds and tracks for tests to build on.
+// Winds, tracks and surveys for tests to build on.
 import ./clock { step_count, step_minutes }
 import ./closure { Winds }
+import ./exposure { Exposure }
+import ./islands { Place }
+import ./survey { Survey }
 import ./track { Track, Waypoint }
 
 // A light breeze, but for a blow of this strength from one minute until another.
@@ -14,4 +17,12 @@ pub fn westward(y: Int) -> Track {
     Waypoint { hour: 0, x: 1080, y, strength: 220, radii: [100; 4] },
     Waypoint { hour: 96, x: 120, y, strength: 220, radii: [100; 4] },
   ])
+}
+
+// A survey in which each of these places has 100 km/h from hour 1 until the hour that's given.
+pub fn closed_until(closures: [(Place, Int)]) -> Survey {
+  Survey.of(place => {
+    until = closures.first_where(((closed, _)) => closed == place)?.1 else 0
+    Exposure([blow(100, 60, until * 60)], 60)
+  })
 }

@@ -1,0 +1,42 @@
+import ./islands { District }
+import ./samples { closed_until }
+
+fn stops(survey: Survey, depot: Depot, ready: Hour, district: District) -> Text {
+  journey = fastest(links, survey, :depot(depot), ready, :district(district)) else return "no way"
+  journey.legs.map(leg => "{leg.departs}-{leg.arrives} {leg.link.to.label()}").join(", ")
+}
+
+test "in calm weather a crew goes straight through" {
+  expect stops(closed_until([]), :corvo_airfield, 10, :galang)
+    == "10-11 Corvo, 11-14 Dalisa, 14-18 Faro, 18-20 Galang"
+}
+
+test "a crew waits for a ferry that reopens soon" {
+  survey = closed_until([(:ferry(:dalisa_faro), 16)])
+  expect stops(survey, :corvo_airfield, 10, :galang)
+    == "10-11 Corvo, 11-14 Dalisa, 16-20 Faro, 20-22 Galang"
+}
+
+test "a crew goes round a ferry that stays closed" {
+  survey = closed_until([(:ferry(:dalisa_faro), 30)])
+  expect stops(survey, :corvo_airfield, 10, :galang)
+    == "10-11 Corvo, 11-15 Emba, 15-22 Hinala, 22-24 Galang"
+}
+
+test "a crew doesn't drive into a district that's closed" {
+  expect stops(closed_until([(:district(:osha), 40)]), :pandi_camp, 10, :osha)
+    == "10-11 Pandi, 40-42 Osha"
+}
+
+test "a journey has to end within the forecast" {
+  expect stops(closed_until([(:district(:osha), 94)]), :pandi_camp, 0, :osha)
+    == "0-1 Pandi, 94-96 Osha"
+  expect stops(closed_until([(:district(:osha), 95)]), :pandi_camp, 0, :osha) == "no way"
+}
+
+test "in calm weather every depot can reach every district" {
+  survey = closed_until([])
+  for depot in Depot.all {
+    for district in District.all { expect stops(survey, depot, 0, district) != "no way" }
+  }
+}
