@@ -1,0 +1,32 @@
+import ./damage { hardest_hit }
+import ./islands { Place }
+import ./samples { closed_until }
+
+fn ranking(closures: [(Place, Int)]) -> List<(Depot, Int?)> {
+  survey = closed_until(closures)
+  rank_sites(hardest_hit(survey), survey).map(site => (site.depot, site.average_arrival()))
+}
+
+test "the nearest depot is ranked first, unless it closes" {
+  // Crews set out at hour 10. Galang works is 3 hours from Faro, and Jari quarry is 8.
+  expect ranking([(:district(:faro), 10)])[0] == (:galang_works, 13 * 60)
+  without =
+    ranking([(:district(:faro), 10), (:depot(:galang_works), 2), (:depot(:corvo_airfield), 2)])
+  expect without.size == 6 and without[0] == (:jari_quarry, 18 * 60)
+}
+
+test "a site that reaches more lines beats one that reaches fewer sooner" {
+  // Orosa's ferries never reopen, so only its own depots reach Mirra and Osha.
+  ranked = ranking([
+    (:district(:aluna), 2), (:district(:mirra), 20), (:district(:osha), 20),
+    (:ferry(:iloa_nuvo), 96), (:ferry(:lomi_pandi), 96), (:ferry(:mirra_quilo), 96),
+  ])
+
+  expect ranked[..3]
+    == [(:mirra_mill, 23 * 60 + 30), (:pandi_camp, 25 * 60 + 30), (:aluna_yard, 3 * 60)]
+}
+
+test "with no damage, every safe depot is listed without a time" {
+  ranked = ranking([])
+  expect ranked.size == Depot.all.size and ranked.all(((_, average)) => average is none)
+}
