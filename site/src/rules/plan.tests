@@ -1,0 +1,45 @@
+import ./geometry { Point }
+import ./samples { westward }
+import ./scenarios { Scenario }
+
+test "a storm along y = 650 hits Orosa's wooden lines, and leaves the northern depots" {
+  plan = Plan(Drill { track: westward(650), error: 0 })
+  expect Set.of(plan.targets.map(target => target.district)) == Set.of([:mirra, :osha, :quilo])
+  expect plan.sites.size == 5
+  expect plan.sites.all(site => site.depot.position.y < 400.0)
+}
+
+test "nothing is recommended when every depot gets the limit's wind" {
+  drill = Drill { track: Scenario.giant.track(), error: 80, limits: Limits { crews: 40 } }
+  expect Plan(drill).recommended() is none
+}
+
+// The claims speak of each step's ceiling. This reads the wind itself, minute by minute.
+test "no ranked site or sailing meets the limit's wind on any tested track" {
+  for scenario in Scenario.all {
+    drill = Drill { track: scenario.track(), error: 25 }
+    plan = Plan(drill)
+    expect plan.targets.size == 3 and plan.recommended()?.reached_count() == 3
+    for site in plan.sites {
+      expect strongest_at(plan, site.depot.position, 0, 96) < 60.0
+      for leg in site.journeys.flat_map(journey => journey?.legs else []) {
+        ferry = leg.link.ferry else continue
+        for along in 0..=10 {
+          at_sea = ferry.from_pier.toward(ferry.to_pier, F64(along) / 10.0)
+          expect strongest_at(plan, at_sea, leg.departs, leg.arrives) < 50.0
+        }
+      }
+    }
+  }
+}
+
+fn strongest_at(plan: Plan, position: Point, from: Hour, until: Hour) -> F64 {
+  var most = 0.0
+  for course in plan.courses {
+    for minute in from * 60..=until * 60 {
+      most = max(most, course.storm_at(minute).wind_at(position))
+    }
+  }
+
+  most
+}
