@@ -1,0 +1,16 @@
+// The chart, in layers from the sea up.
+import ../rules/geometry { chart_height, chart_width }
+import ./land
+
+pub view Chart() {
+  <svg
+    id="chart"
+    viewBox="0 0 {chart_width} {chart_height}"
+    role="group"
+    aria-label="Chart of the islands"
+  >
+    <land.Sea/>
+    <land.Land/>
+    <land.Labels/>
+  </svg>
+}

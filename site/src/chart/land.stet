@@ -1,0 +1,74 @@
+// The sea, the islands and the places on them, each colored by whether it's open.
+import ../playback
+import ../rules/geometry { Point, chart_height, chart_width }
+import ../rules/islands { Depot, District, Ferry, Place }
+import ../session
+import ../status { Status, next_change, status_at }
+import ./coast { district_shapes, island_shapes }
+import ./paths
+
+const power_lines: List<Text> = District.all.map(
+  district => district.line_ends().map(end => paths.line([district.town, end])).join("")
+)
+
+fn status_of(place: Place) -> Status { status_at(session.plan.survey.at(place), playback.minute) }
+
+pub view Sea() {
+  <g class="graticule">
+    for x in 100..chart_width by 100 { <line x1={x} x2={x} y1="0" y2={chart_height}/> }
+    for y in 100..chart_height by 100 { <line x1="0" x2={chart_width} y1={y} y2={y}/> }
+  </g>
+  for shape in island_shapes { <path class="shelf" d={shape}/> }
+  for shape in island_shapes { <path class="shallows" d={shape}/> }
+  <g class="scale" transform="translate(1000 772)">
+    <path d="M0 -6V0H100V-6"/>
+    <text x="50" y="-9">"100 km"</text>
+  </g>
+}
+
+pub view Land() {
+  for district in District.all {
+    <g class="district is-{status_of(:district(district)).name}" data-place={district.name}>
+      <path class="area" d={district_shapes[Int(district)]}/>
+      <path class="lines" d={power_lines[Int(district)]}/>
+      <circle class="town" cx={district.town.x} cy={district.town.y} r="4"/>
+    </g>
+  }
+  for ferry in Ferry.all {
+    <g class="ferry is-{status_of(:ferry(ferry)).name}" data-place={ferry.name}>
+      <path class="lane" d={paths.line([ferry.from_pier, ferry.to_pier])}/>
+    </g>
+  }
+}
+
+// These are drawn over the storm, so that they can be read through it.
+pub view Labels() {
+  for district in District.all {
+    place = Place.district(district)
+    <g
+      class="label is-{status_of(place).name}"
+      data-place={district.name}
+      transform="translate({district.town.x} {district.town.y})"
+    >
+      <text class="name" y="-10">{district.label}</text>
+      <text class="time" y="21">{next_change(session.plan.survey.at(place), playback.minute)}</text>
+    </g>
+  }
+  for depot in Depot.all { <DepotMark depot={depot}/> }
+}
+
+view DepotMark(depot: Depot) {
+  live position = session.plan.sites.find_where(site => site.depot == depot)
+
+  <g
+    class="depot is-{status_of(:depot(depot)).name}"
+    class.best={@position == 0}
+    data-place={depot.name}
+    transform="translate({depot.position.x} {depot.position.y})"
+  >
+    <path d="M-11 11V-5L0 -14L11 -5V11Z"/>
+    <text y="6">
+      if @position is some(index) { "{index + 1}" } else { "×" }
+    </text>
+  </g>
+}

@@ -1,0 +1,22 @@
+// How a place stands at some moment, and the words for its times.
+import ./rules/clock { Minute, hour_text }
+import ./rules/exposure { Exposure }
+
+pub type Status = open | closing | closed | reopened
+
+pub fn status_at(exposure: Exposure, minute: Minute) -> Status {
+  closure = exposure.closure else return :open
+  if exposure.is_closed_at(minute) { return :closed }
+  if minute < closure.closes * 60 { :closing } else { :reopened }
+}
+
+// What happens next to a place, or the last thing that did.
+pub fn next_change(exposure: Exposure, minute: Minute) -> Text {
+  closure = exposure.closure else return ""
+  match status_at(exposure, minute) {
+    :closing => "closes {hour_text(closure.closes)}"
+    :closed if closure.is_open_ended() => "stays closed"
+    :closed => "until {hour_text(closure.reopens)}"
+    else => "since {hour_text(closure.reopens)}"
+  }
+}
