@@ -1,6 +1,7 @@
 // The chart, in layers from the sea up.
 import ../rules/geometry { chart_height, chart_width }
 import ./land
+import ./weather
 
 pub view Chart() {
   <svg
@@ -10,7 +11,10 @@ pub view Chart() {
     aria-label="Chart of the islands"
   >
     <land.Sea/>
+    <weather.Swath/>
     <land.Land/>
+    <weather.Tracks/>
+    <weather.Winds/>
     <land.Labels/>
   </svg>
 }

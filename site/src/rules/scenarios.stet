@@ -12,11 +12,11 @@ pub table Scenario | label: Str {
 pub fn Scenario.track(self) -> Track {
   Track(match self {
     :crossing => [
-      at(0, 1150, 560, 110, [100, 80, 60, 80]),
-      at(20, 930, 440, 165, [160, 125, 100, 130]),
-      at(38, 680, 400, 205, [200, 150, 115, 160]),
-      at(60, 380, 350, 150, [165, 130, 100, 135]),
-      at(96, 40, 150, 90, [90, 70, 60, 70]),
+      at(0, 1150, 600, 110, [100, 80, 60, 80]),
+      at(18, 985, 565, 165, [160, 125, 100, 130]),
+      at(38, 750, 462, 205, [200, 150, 115, 160]),
+      at(60, 450, 318, 150, [165, 130, 100, 135]),
+      at(96, 50, 190, 90, [90, 70, 60, 70]),
     ]
     :recurving => [
       at(0, 1160, 720, 100, [90, 70, 60, 70]),
