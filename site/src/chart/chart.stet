@@ -1,20 +1,25 @@
 // The chart, in layers from the sea up.
+import extra/zoomable { Zoomable }
 import ../rules/geometry { chart_height, chart_width }
+import ./handles { Handles }
 import ./land
 import ./weather
 
 pub view Chart() {
-  <svg
-    id="chart"
-    viewBox="0 0 {chart_width} {chart_height}"
-    role="group"
-    aria-label="Chart of the islands"
-  >
-    <land.Sea/>
-    <weather.Swath/>
-    <land.Land/>
-    <weather.Tracks/>
-    <weather.Winds/>
-    <land.Labels/>
-  </svg>
+  <Zoomable label="Chart" most={4.0}>
+    <svg
+      id="chart"
+      viewBox="0 0 {chart_width} {chart_height}"
+      role="group"
+      aria-label="Chart of the islands"
+    >
+      <land.Sea/>
+      <weather.Swath/>
+      <land.Land/>
+      <weather.Tracks/>
+      <weather.Winds/>
+      <land.Labels/>
+      <Handles/>
+    </svg>
+  </Zoomable>
 }

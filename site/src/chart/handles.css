@@ -1,0 +1,29 @@
+.knob { cursor: grab; touch-action: none; outline: none; }
+.knob:active { cursor: grabbing; }
+.face { transition: scale 0.12s; }
+.knob:hover .face, .knob:focus-visible .face { scale: 1.18; }
+
+.knob .face .target { fill: transparent; stroke: none; }
+.knob:focus-visible .face .target { stroke: var(--primary); stroke-width: 2.5; }
+
+text { text-anchor: middle; pointer-events: none; }
+.letter { fill: #07131f; font-size: 13px; font-weight: 750; }
+
+.caption {
+  fill: #bfe6fb;
+  font-size: 13px;
+  paint-order: stroke;
+  stroke: #081624c0;
+  stroke-width: 3;
+  stroke-linejoin: round;
+}
+
+.waypoint circle { fill: #fff; stroke: #07131f; stroke-width: 2; }
+.waypoint.chosen circle { fill: var(--primary); stroke: #fff; }
+
+.bend circle { fill: #0d2438; stroke: #ffffffb0; stroke-width: 1.3; }
+.bend path { stroke: #fff; stroke-width: 1.5; }
+.no-room { opacity: 0; pointer-events: none; }
+
+.radius path { fill: var(--primary); stroke: #fff; stroke-width: 2; }
+.reach, .spoke { fill: none; stroke: var(--primary); stroke-opacity: 0.5; pointer-events: none; }

@@ -1,0 +1,72 @@
+// Which waypoint is chosen, and the drags and keys that change the track.
+import ./playback
+import ./rules/geometry { Point }
+import ./rules/handle { Handle, drag }
+import ./session
+
+// `scale` turns the pointer's pixels into the units of the handle's own surface.
+data Grip { handle: Handle, pointer: Int, start: Point, scale: Point }
+
+var last_chosen: Size = 2
+var grip: Grip? = none
+
+// An undo, or another tab, can take away the waypoint that was chosen.
+pub live chosen: Size = min(@last_chosen, session.drill.track.waypoints.size - 1)
+pub live waypoint = session.drill.track.waypoints[@chosen]
+
+// Whatever ends the draft, such as Escape or an undo, also ends the drag.
+live held = if session.has_draft { @grip } else { none }
+
+pub fn letter(index: Size) -> Text { "ABCDEFGHI"[index..index + 1] }
+
+// The chart goes to the waypoint's hour, so that the storm is there to be shaped.
+pub fn choose(index: Size) {
+  @last_chosen = index
+  playback.go_to(@waypoint.hour * 60)
+  playback.show_track(:forecast)
+}
+
+pub fn grab(handle: Handle, event: PointerEvent, scale: Point) {
+  event.stop_propagation()
+  if event.button != 0 or @held is not none { return }
+  session.keep_draft()
+  @grip = Grip { handle, pointer: event.id, start: pointer_position(event), scale }
+  show_drag(handle, Point {})
+}
+
+pub fn follow(event: PointerEvent) {
+  if @held is some(held) and held.pointer == event.id {
+    moved = pointer_position(event) - held.start
+    show_drag(held.handle, Point { x: moved.x * held.scale.x, y: moved.y * held.scale.y })
+  }
+}
+
+pub fn release(event: PointerEvent, keeps: Bool = true) {
+  if @grip?.pointer != event.id { return }
+  if keeps { session.keep_draft() } else { session.drop_draft() }
+  @grip = none
+}
+
+// An arrow key moves a handle as a short drag would. Shift makes it go five times as far.
+pub fn nudge(handle: Handle, event: KeyEvent, step: Point) {
+  way = match event.key {
+    "ArrowLeft" => Point { x: -step.x }
+    "ArrowRight" => Point { x: step.x }
+    "ArrowUp" => Point { y: -step.y }
+    "ArrowDown" => Point { y: step.y }
+    else => return
+  }
+
+  event.prevent_default()
+  event.stop_propagation()
+  if @held is not none { return }
+  show_drag(handle, if event.shift { way * 5.0 } else { way })
+  session.keep_draft()
+}
+
+fn pointer_position(event: PointerEvent) -> Point { Point { x: event.client_x, y: event.client_y } }
+
+fn show_drag(handle: Handle, by: Point) {
+  session.preview((edit drill) => drag(edit drill.track, handle, by))
+  choose(handle.waypoint_index())
+}
