@@ -1,6 +1,6 @@
 @import "stet/look";
 
-@palette { color: #38bdf8 }
+@palette { color: #38bdf8; gray: cool }
 
 :root {
   --open: #5eead4;
@@ -18,6 +18,6 @@
 
 /* A place's status sets the color of its marks, and of its land. */
 .is-open { --tone: var(--open); --land: #2c6a5b; }
-.is-closing { --tone: var(--closing); --land: #6b6a3c; }
+.is-closing { --tone: var(--closing); --land: #7d6a37; }
 .is-closed { --tone: var(--closed); --land: #8c3547; }
 .is-reopened { --tone: var(--reopened); --land: #3c5f8a; }

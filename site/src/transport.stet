@@ -3,6 +3,7 @@ import icons { Icon }
 import ./playback
 import ./rules/clock { forecast_minutes, minute_text, step_minutes }
 import ./rules/course { Shift }
+import ./timeline { Timeline }
 
 pub view Transport() {
   <div class="transport">
@@ -23,6 +24,7 @@ pub view Transport() {
       }
     </div>
   </div>
+  <Timeline/>
   <input
     type="range"
     class="scrubber"

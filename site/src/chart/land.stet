@@ -20,7 +20,7 @@ pub view Sea() {
   </g>
   for shape in island_shapes { <path class="shelf" d={shape}/> }
   for shape in island_shapes { <path class="shallows" d={shape}/> }
-  <g class="scale" transform="translate(1000 772)">
+  <g class="scale" transform="translate(1075 40)">
     <path d="M0 -6V0H100V-6"/>
     <text x="50" y="-9">"100 km"</text>
   </g>

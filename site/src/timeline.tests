@@ -1,0 +1,28 @@
+import test_tabs { css }
+import ./steps { drag_on_chart, open_westward, saved_drill }
+
+with test_tabs
+
+test "a timing handle moves a waypoint earlier and makes it weaker" {
+  tab = open_westward(400)
+  drag_on_chart(tab, (600, 400), (600, 420))
+
+  // The plot spans 96 hours, and 320 down to 20 km/h.
+  plot = tab.bounding_box(css("#timeline"))
+  tab.point_at(css("#timeline"), plot.width / 2.0, plot.height * 100.0 / 300.0)
+  tab.pointer_down()
+  tab.point_at(css("#timeline"), plot.width / 4.0, plot.height * 200.0 / 300.0)
+  tab.pointer_up()
+  moved = saved_drill(tab).track.waypoints[1]
+  expect (moved.hour, moved.strength, moved.x, moved.y) == (24, 120, 600, 420)
+  expect tab.texts(css(".timing small")) == ["220 km/h", "120 km/h", "220 km/h"]
+  expect tab.texts(css(".clock")) == ["Tue 00:00"]
+}
+
+test "the keys change the first waypoint's strength, but not its hour" {
+  tab = open_westward(400)
+  tab.press_in("Timing and strength of A", "up")
+  tab.press_in("Timing and strength of A", "right")
+  first = saved_drill(tab).track.waypoints[0]
+  expect (first.hour, first.strength) == (0, 225)
+}
