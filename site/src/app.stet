@@ -2,6 +2,7 @@ import icons { Icon }
 import widgets/shortcuts { Command }
 import widgets/tooltips { Tooltips }
 import ./chart/chart { Chart }
+import ./panels/panels { Panels }
 import ./session
 import ./transport { Transport }
 
@@ -34,6 +35,7 @@ view Page() {
         <Chart/>
         <div class="time"><Transport/></div>
       </section>
+      <Panels/>
     </main>
     <Tooltips/>
   </div>

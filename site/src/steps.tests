@@ -6,8 +6,12 @@ import ./rules/samples { westward }
 
 // Opens the page on a round storm that goes due west at 10 km/h, whose times are easy to work out.
 pub fn open_westward(y: Int, error: Int = 0) -> BrowserTab {
+  open_drill(Drill { track: westward(y), error })
+}
+
+pub fn open_drill(drill: Drill) -> BrowserTab {
   tab = open_blank_tab()
-  tab.store(:local, "drill", json.encode(Drill { track: westward(y), error }))
+  tab.store(:local, "drill", json.encode(drill))
   tab.visit("/")
   tab
 }

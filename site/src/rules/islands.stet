@@ -39,8 +39,8 @@ pub table Depot  | label: Str       | district: District | position: Point {
   galang_works   | "Galang works"   | :galang            | point(668, 355)
   jari_quarry    | "Jari quarry"    | :jari              | point(298, 270)
   mirra_mill     | "Mirra mill"     | :mirra             | point(490, 694)
-  pandi_camp     | "Pandi camp"     | :pandi             | point(860, 724)
-  quilo_school   | "Quilo school"   | :quilo             | point(248, 660)
+  pandi_camp     | "Pandi camp"     | :pandi             | point(836, 747)
+  quilo_school   | "Quilo school"   | :quilo             | point(246, 630)
 }
 
 // A ferry sails both ways. Its hours are from town to town, with the loading of trucks.

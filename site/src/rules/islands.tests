@@ -14,5 +14,5 @@ test "the spots of two districts cover the whole road between them" (along: u8) 
 
 test "a district's lines go to its corner, its neighbor, its pier and its depot" {
   expect District.pandi.line_ends()
-    == [point(790, 736), Point { x: 771.5, y: 673.5 }, point(865, 680), point(860, 724)]
+    == [point(790, 736), Point { x: 771.5, y: 673.5 }, point(865, 680), point(836, 747)]
 }

@@ -1,0 +1,33 @@
+// The recommendation, and under it a tab for each panel.
+import icons { Icon }
+import widgets/tabs
+import ../inspection { Panel }
+import ../session
+import ../wording
+import ./sites { Sites }
+
+pub view Panels() {
+  live is_safe = session.plan.recommended() is not none
+
+  <aside aria-label="The plan">
+    <div class="verdict" class.is-open={@is_safe} class.is-closed={not @is_safe}>
+      <Icon name={if @is_safe { icons.shield_check } else { icons.triangle_alert }}/>
+      <h2 aria-live="polite">{wording.headline(session.plan)}</h2>
+      <p>{wording.reason(session.plan, session.drill)}</p>
+    </div>
+    <tabs.Tabs
+      id="panels"
+      aria-label="Panels"
+      items={Panel.all}
+      selected={inspection.panel}
+      on.select={inspection.show_panel(value)}
+    >
+      view label(panel) { {panel.label} }
+    </tabs.Tabs>
+    <tabs.Panel id="panels" class="panel" key={inspection.panel}>
+      match inspection.panel {
+        :staging => <Sites/>
+      }
+    </tabs.Panel>
+  </aside>
+}

@@ -1,0 +1,45 @@
+ol, ul { margin: 0; padding: 0; list-style: none; }
+li { margin: 0; }
+b { font-weight: 600; }
+small { color: var(--muted-foreground); font-size: 0.82rem; }
+h3 small { font: inherit; }
+
+.targets li { display: grid; grid-template-columns: 3.6rem 1fr 15.5rem; gap: 0.6rem; align-items: center; padding: 0.15rem 0; }
+.targets b { color: var(--crew); }
+.targets small { text-align: right; }
+.bar, .bar span { display: block; height: 6px; border-radius: 3px; }
+.bar { background: var(--muted); }
+.bar span { background: var(--crew); }
+
+.sites li:has(> .site) { margin-bottom: 0.25rem; border: 1px solid transparent; border-radius: 9px; }
+.sites li:has(> .site):hover { background: #ffffff08; }
+.sites li.shown:has(> .site) { padding-bottom: 0.35rem; border-color: var(--border); background: #ffffff08; }
+
+.site { display: flex; align-items: center; gap: 0.55rem; width: 100%; padding: 0.4rem 0.6rem; }
+.average { margin-left: auto; text-align: right; }
+
+.rank {
+  display: grid;
+  flex: none;
+  place-items: center;
+  width: 1.5rem;
+  height: 1.5rem;
+  border: 1.5px solid var(--open);
+  border-radius: 50%;
+  color: var(--open);
+  font-size: 0.8rem;
+  font-weight: 700;
+}
+
+.best .rank { background: var(--open); color: #06201a; }
+
+.trip { margin: 0 0.6rem 0 2.65rem; padding: 0; border: 0; font-size: 0.9rem; }
+.trip summary { display: flex; gap: 0.5rem; min-height: 0; padding: 0.18rem 0; color: var(--crew); font-weight: 500; }
+.arrival { flex: 1; text-align: right; color: var(--muted-foreground); font-weight: 400; }
+
+.trip .legs { margin: 0.1rem 0 0.4rem; padding-left: 0.7rem; border-left: 2px solid var(--crew); }
+.legs li { display: flex; gap: 0.6rem; }
+time { flex: none; width: 4.8rem; color: var(--muted-foreground); }
+
+.ruled-out li { display: flex; flex-wrap: wrap; justify-content: space-between; align-items: baseline; gap: 0 0.6rem; padding: 0.15rem 0; }
+.ruled-out b { color: var(--closed); font-weight: 500; }

@@ -1,0 +1,77 @@
+// The times here were worked out apart from the page, from exact distances to each line and route.
+import test_tabs { css }
+import ../rules/plan { Drill }
+import ../rules/samples { westward }
+import ../rules/scenarios { Scenario }
+import ../rules/survey { Limits }
+import ../steps { open_drill, open_westward }
+
+with test_tabs
+
+test "a storm along Orosa is best met from Galang, though Quilo reopens too late to reach" {
+  tab = open_westward(650)
+  expect tab.texts(css(".verdict h2")) == ["Stage crews at Galang works"]
+  expect tab.texts(css(".verdict p")) == [
+    "It stays below 60 km/h on all 5 tested tracks. Crews reach 2 of the 3 hardest-hit lines by Thu 05:00.",
+  ]
+
+  expect tab.texts(css(".targets b")) == ["Mirra", "Osha", "Quilo"]
+  expect tab.texts(css(".targets small"))[0] == "220 km/h on wooden poles rated 80"
+  expect tab.texts(css(".site b"))
+    == ["Galang works", "Emba wharf", "Corvo airfield", "Jari quarry", "Aluna yard"]
+  expect tab.texts(css(".site small")) == [6, 2, 2, 4, 1].map(wind => "peak {wind} km/h")
+  expect tab.texts(css(".average"))
+    == ["Wed 20:30", "Thu 03:00", "Thu 05:00", "Thu 05:00", "Thu 07:00"].map(
+      time => "{time} (2 of 3)"
+    )
+  expect tab.texts(css(".arrival")) == ["Thu 05:00", "Wed 12:00", "Not within the forecast"]
+  expect tab.texts(css(".ruled-out b")) == ["Mirra mill", "Pandi camp", "Quilo school"]
+  expect tab.texts(css(".ruled-out small"))[1] == "Up to 61 km/h, closed on 5 of 5 tracks"
+}
+
+test "the chart numbers the depots as the list does, and crosses out the rest" {
+  tab = open_westward(650)
+  expect tab.texts(css(".depot text")) == ["5", "3", "2", "1", "4", "×", "×", "×"]
+  expect tab.attribute(css(".depot.best"), "data-place") == "galang_works"
+}
+
+test "a journey lists each drive, ferry and wait" {
+  tab = open_westward(650)
+  tab.click(css("summary", showing: "To Mirra"))
+
+  // The core leaves the last of Mirra's spots, which is at its pier, at about Wed 17:30.
+  expect tab.texts(css("details[open] time"))
+    == ["Wed 18:00", "Wed 19:00", "Wed 21:00", "Thu 03:00"]
+  expect tab.texts(css("details[open] li span")) == [
+    "Drive to Galang, 1 h",
+    "Drive to Iloa, 2 h",
+    "Ferry to Nuvo, 5 h",
+    "Drive to Mirra, 2 h, after waiting 1 h",
+  ]
+}
+
+test "another site's journeys can be shown, until it's ruled out" {
+  tab = open_westward(650)
+  tab.click("Emba wharf")
+  expect tab.texts(css(".shown .site b")) == ["Emba wharf"]
+  expect tab.texts(css(".arrival"))[1] == "Wed 17:00"
+  for _ in 0..11 { tab.press_in("Waypoint A", "shift+up") }
+  expect tab.texts(css(".ruled-out b")).has("Emba wharf")
+  expect tab.count(css(".shown.best")) == 1
+}
+
+test "when no depot is safe, none is recommended" {
+  tab = open_drill(Drill { track: Scenario.giant.track(), error: 80, limits: Limits { crews: 40 } })
+  expect tab.texts(css(".verdict h2")) == ["No staging site is safe"]
+  expect tab.count(css(".site")) == 0 and tab.count(css(".ruled-out li")) == 8
+  expect tab.count(css(".depot.best")) == 0
+}
+
+test "a storm that stays at sea leaves the calmest depot first" {
+  var track = westward(780)
+  track.move_to(1, 1180, 780)
+  tab = open_drill(Drill { track, error: 0 })
+  expect tab.has_text(css(".verdict p"), "No line is damaged")
+  expect tab.count(css(".targets li")) == 0 and tab.count(css(".site")) == 8
+  expect tab.texts(css(".site b")).last() == "Pandi camp"
+}

@@ -1,0 +1,68 @@
+// The plan in words.
+import ./rules/clock { hour_text, minute_text }
+import ./rules/course { Shift }
+import ./rules/damage { Target }
+import ./rules/exposure { Exposure }
+import ./rules/journey { Journey }
+import ./rules/plan { Drill, Plan }
+import ./rules/staging { Site }
+
+pub fn headline(plan: Plan) -> Text {
+  site = plan.recommended() else return "No staging site is safe"
+  "Stage crews at {site.depot.label}"
+}
+
+pub fn reason(plan: Plan, drill: Drill) -> Text {
+  limit = drill.limits.crews
+  site = plan.recommended()
+    else return "Every depot gets {limit} km/h or more on at least one tested track. Hold crews off the islands."
+
+  "It stays below {limit} km/h on all {Shift.all.size} tested tracks. {prospects(site)}"
+}
+
+fn prospects(site: Site) -> Text {
+  count = site.journeys.size
+  if count == 0 {
+    return "No line is damaged, so this is simply the calmest depot."
+  }
+
+  latest = site.journeys.filter_map(journey => journey?.arrives()).max()
+    else return "No site can reach a damaged line before the forecast ends, so this is simply the calmest."
+
+  lines = if count == 1 { "the one damaged line" } else { "the {count} hardest-hit lines" }
+  share = if site.reached_count() == count { "" } else { "{site.reached_count()} of " }
+  "Crews reach {share}{lines} by {hour_text(latest)}."
+}
+
+pub fn average_text(site: Site) -> Text {
+  if site.journeys.is_empty() { return "" }
+  average = site.average_arrival() else return "No way through"
+  if site.reached_count() == site.journeys.size { return minute_text(average) }
+  "{minute_text(average)} ({site.reached_count()} of {site.journeys.size})"
+}
+
+pub fn arrival_text(journey: Journey?) -> Text {
+  hour_text(journey?.arrives() else return "Not within the forecast")
+}
+
+pub fn target_text(target: Target, exposure: Exposure) -> Text {
+  poles = target.district.poles
+  "{exposure.peak()} km/h on {poles.name} poles rated {poles.rating}"
+}
+
+pub fn closing_tracks_text(exposure: Exposure) -> Text {
+  "Up to {exposure.peak()} km/h, closed on {exposure.closing_track_count()} of {Shift.all.size} tracks"
+}
+
+// A line for each leg, such as "Tue 20:00 Ferry to Lomi, 7 h, after waiting 3 h".
+pub fn itinerary(journey: Journey) -> List<(Text, Text)> {
+  var lines = List<(Text, Text)>(), free = journey.ready
+  for leg in journey.legs {
+    way = if leg.link.ferry is none { "Drive" } else { "Ferry" }
+    wait = if leg.departs > free { ", after waiting {leg.departs - free} h" } else { "" }
+    lines.push((hour_text(leg.departs), "{way} to {leg.link.to.label()}, {leg.link.hours} h{wait}"))
+    free = leg.arrives
+  }
+
+  lines
+}
