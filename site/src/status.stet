@@ -16,7 +16,7 @@ pub fn next_change(exposure: Exposure, minute: Minute) -> Text {
   match status_at(exposure, minute) {
     :closing => "closes {hour_text(closure.closes)}"
     :closed if closure.is_open_ended() => "stays closed"
-    :closed => "until {hour_text(closure.reopens)}"
-    else => "since {hour_text(closure.reopens)}"
+    :closed => "opens {hour_text(closure.reopens)}"
+    else => "opened {hour_text(closure.reopens)}"
   }
 }

@@ -1,6 +1,7 @@
 // The chart, in layers from the sea up.
 import extra/zoomable { Zoomable }
 import ../rules/geometry { chart_height, chart_width }
+import ./crews
 import ./handles { Handles }
 import ./land
 import ./weather
@@ -18,7 +19,9 @@ pub view Chart() {
       <land.Land/>
       <weather.Tracks/>
       <weather.Winds/>
+      <crews.Routes/>
       <land.Labels/>
+      <crews.Crews/>
       <Handles/>
     </svg>
   </Zoomable>

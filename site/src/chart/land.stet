@@ -7,7 +7,7 @@ import ../status { Status, next_change, status_at }
 import ./coast { district_shapes, island_shapes }
 import ./paths
 
-const power_lines: List<Text> = District.all.map(
+pub const power_lines: List<Text> = District.all.map(
   district => district.line_ends().map(end => paths.line([district.town, end])).join("")
 )
 

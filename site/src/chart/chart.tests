@@ -1,0 +1,54 @@
+import test_tabs { BrowserTab, css }
+import ../steps { open_westward }
+
+with test_tabs
+
+test "a district is drawn closed from its closing hour up to its reopening hour" {
+  // Nuvo has gales from 07:30 on Tuesday to 15:08 on Wednesday.
+  tab = open_westward(650)
+  for (minute, status, words) in [
+    (31 * 60 - 10, "closing", "closes Tue 07:00"),
+    (31 * 60, "closed", "opens Wed 16:00"),
+    (64 * 60 - 10, "closed", "opens Wed 16:00"),
+    (64 * 60, "reopened", "opened Wed 16:00"),
+  ] {
+    tab.type("Time", "{minute}")
+    expect tab.count(css(".district.is-{status}[data-place=nuvo]")) == 1
+    expect tab.texts(css(".label[data-place=nuvo] .time")) == [words]
+  }
+}
+
+test "only the ferries near the storm are drawn closed" {
+  tab = open_westward(650)
+  tab.type("Time", "{40 * 60}")
+  expect tab.attribute(css(".ferry.is-closed"), "data-place") == "iloa_nuvo"
+  expect tab.attribute(css(".ferry.is-reopened"), "data-place") == "lomi_pandi"
+}
+
+fn eye(tab: BrowserTab) -> Text {
+  "{tab.attribute(css(".eye"), "cx") else ""} {tab.attribute(css(".eye"), "cy") else ""}"
+}
+
+test "the storm is drawn on the chosen track, with a ring for each limit" {
+  tab = open_westward(400, error: 30)
+  tab.type("Time", "{48 * 60}")
+  expect eye(tab) == "600 400"
+  expect tab.attribute(css(".crew-limit"), "d")?.starts_with("M700 400L") == true
+  expect tab.attribute(css(".ferry-limit"), "d")?.starts_with("M709.5 400L") == true
+  tab.click("Far right")
+  expect eye(tab) == "600 340"
+  expect tab.attribute(css(".track.shown"), "d")?.ends_with("L120 280") == true
+}
+
+test "the shown site's crews are drawn along their routes once they've set out" {
+  tab = open_westward(650)
+  expect tab.attribute(css(".damaged.crew-1"), "data-place") == "osha"
+  expect tab.count(css(".route")) == 2 and tab.count(css(".truck")) == 0
+  expect tab.attribute(css(".route.crew-1"), "d")
+    == "M668 355L660 398L760 368L810 395L885 440L925 472L940 530L865 680L818 705L725 642"
+
+  tab.type("Time", "{51 * 60}")
+  expect tab.attribute(css(".truck"), "transform") == "translate(925 472)"
+  tab.click("Emba wharf")
+  expect tab.attribute(css(".route.crew-1"), "d")?.starts_with("M940 120L") == true
+}
