@@ -19,7 +19,7 @@ main { display: grid; gap: 0.9rem; }
 /* On a wide screen, the chart is as large as will leave the timeline in view. */
 @media (min-width: 1000px) {
   main {
-    grid-template-columns: min(100% - 27rem, max(36rem, (100dvh - 15.2rem) * 1.5)) minmax(0, 42rem);
+    grid-template-columns: min(100% - 27rem, max(50rem, (100dvh - 15.2rem) * 1.5)) minmax(0, 42rem);
     justify-content: center;
     align-items: start;
   }

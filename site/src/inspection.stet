@@ -1,13 +1,15 @@
-// What the chief is looking into: a panel, and a staging site.
-import ./rules/islands { Depot }
+// What the chief is looking into: a panel, a staging site and a place.
+import ./rules/islands { Depot, Place }
 import ./rules/staging { Site }
 import ./session
 
 pub table Panel | label: Str {
   staging       | "Staging"
+  times         | "Closing times"
 }
 
 pub var panel = Panel.staging
+pub var place: Place? = none
 var wanted_depot: Depot? = none
 
 // The site whose journeys are shown. If the one that was asked for is ruled out, it's the best.
@@ -20,3 +22,10 @@ pub fn show_panel(chosen: Panel) { @panel = chosen }
 pub fn show_site(depot: Depot) {
   @wanted_depot = if session.plan.recommended()?.depot == depot { none } else { depot }
 }
+
+pub fn show_place(chosen: Place) {
+  @place = chosen
+  @panel = :times
+}
+
+pub fn hide_place() { @place = none }

@@ -1,5 +1,6 @@
 // How a place stands at some moment, and the words for its times.
 import ./rules/clock { Minute, hour_text }
+import ./rules/closure { Closure }
 import ./rules/exposure { Exposure }
 
 pub type Status = open | closing | closed | reopened
@@ -19,4 +20,13 @@ pub fn next_change(exposure: Exposure, minute: Minute) -> Text {
     :closed => "opens {hour_text(closure.reopens)}"
     else => "opened {hour_text(closure.reopens)}"
   }
+}
+
+pub fn closes_text(closure: Closure?) -> Text {
+  hour_text(closure?.closes else return "Stays open")
+}
+
+pub fn reopens_text(closure: Closure?) -> Text {
+  closed = closure else return "–"
+  if closed.is_open_ended() { "Fri or later" } else { hour_text(closed.reopens) }
 }

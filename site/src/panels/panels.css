@@ -38,5 +38,5 @@ aside :global([role="tablist"]) { flex: none; padding: 0 1rem; }
 }
 
 @media (min-width: 1000px) {
-  aside { height: calc(100dvh - 4.4rem); min-height: 34rem; }
+  aside { height: calc(100dvh - 4.4rem); min-height: 100%; }
 }

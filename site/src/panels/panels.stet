@@ -5,6 +5,7 @@ import ../inspection { Panel }
 import ../session
 import ../wording
 import ./sites { Sites }
+import ./timetable { Timetable }
 
 pub view Panels() {
   live is_safe = session.plan.recommended() is not none
@@ -27,6 +28,7 @@ pub view Panels() {
     <tabs.Panel id="panels" class="panel" key={inspection.panel}>
       match inspection.panel {
         :staging => <Sites/>
+        :times => <Timetable/>
       }
     </tabs.Panel>
   </aside>

@@ -1,6 +1,7 @@
 // What one place goes through on all of the tested tracks together.
 import ./clock { Hour, Minute, forecast_hours, step_count, steps_per_hour }
 import ./closure { Closure, Winds, closure_of, covers, is_tight }
+import ./course { Shift }
 
 pub type Exposure {
   pub readonly by_track: List<Winds>,
@@ -70,6 +71,11 @@ pub fn Exposure.peak_over(self) -> Hour {
   peak = @peak()
   last = @worst.find_last_where(wind => wind == peak) else panic("the peak is in some step")
   (last + 1).ceil_div(steps_per_hour)
+}
+
+// What the closure would be if the storm were sure to take one track.
+pub fn Exposure.closure_on(self, shift: Shift) -> Closure? {
+  closure_of(@by_track[Int(shift)], @limit)
 }
 
 pub fn Exposure.closing_track_count(self) -> Int {
