@@ -26,6 +26,7 @@ pub fn show_site(depot: Depot) {
 pub fn show_place(chosen: Place) {
   @place = chosen
   @panel = :times
+  Window.scroll_into_view("detail")
 }
 
 pub fn hide_place() { @place = none }

@@ -30,3 +30,11 @@ pub fn reopens_text(closure: Closure?) -> Text {
   closed = closure else return "–"
   if closed.is_open_ended() { "Fri or later" } else { hour_text(closed.reopens) }
 }
+
+pub fn closure_text(closure: Closure?) -> Text {
+  if closure is none {
+    "Stays open"
+  } else {
+    "Closed {closes_text(closure)} to {reopens_text(closure)}"
+  }
+}

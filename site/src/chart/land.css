@@ -15,11 +15,18 @@
   transition: fill 0.25s;
 }
 
+.mark { cursor: pointer; }
+.mark:hover .area, .inspected .area { fill: color-mix(in srgb, var(--land) 78%, white); }
+
 .lines { fill: none; stroke: #fdf3c8; stroke-opacity: 0.4; stroke-width: 1.3; }
 .town { fill: #fdf3c8; }
 
+.wake { stroke: transparent; stroke-width: 18; }
+.mark:hover .wake, .inspected .wake { stroke: #ffffff24; }
 .lane { stroke: var(--tone); stroke-width: 2.5; stroke-dasharray: 1 7; stroke-linecap: round; }
-.ferry.is-closed .lane { stroke-width: 3.5; stroke-dasharray: 7 7; stroke-linecap: butt; }
+.ferry.is-closed .wake { stroke: transparent; stroke-width: 18; }
+.mark:hover .wake, .inspected .wake { stroke: #ffffff24; }
+.lane { stroke-width: 3.5; stroke-dasharray: 7 7; stroke-linecap: butt; }
 
 .label {
   text-anchor: middle;
@@ -37,3 +44,4 @@
 .depot text { fill: var(--tone); font-size: 15px; font-weight: 700; text-anchor: middle; }
 .depot.best path { fill: var(--open); filter: drop-shadow(0 0 7px var(--open)); }
 .depot.best text { fill: #06201a; }
+.depot.inspected path { stroke: #fff; stroke-width: 3; }

@@ -1,9 +1,10 @@
 // The sea, the islands and the places on them, each colored by whether it's open.
+import ../inspection
 import ../playback
 import ../rules/geometry { Point, chart_height, chart_width }
 import ../rules/islands { Depot, District, Ferry, Place }
 import ../session
-import ../status { Status, next_change, status_at }
+import ../status { Status, closure_text, next_change, status_at }
 import ./coast { district_shapes, island_shapes }
 import ./paths
 
@@ -12,6 +13,10 @@ pub const power_lines: List<Text> = District.all.map(
 )
 
 fn status_of(place: Place) -> Status { status_at(session.plan.survey.at(place), playback.minute) }
+
+fn tip(place: Place) -> Text {
+  "{place.label()}: {closure_text(session.plan.survey.at(place).closure)}"
+}
 
 pub view Sea() {
   <g class="graticule">
@@ -28,16 +33,18 @@ pub view Sea() {
 
 pub view Land() {
   for district in District.all {
-    <g class="district is-{status_of(:district(district)).name}" data-place={district.name}>
+    <Mark place={:district(district)} class="district" data-place={district.name}>
       <path class="area" d={district_shapes[Int(district)]}/>
       <path class="lines" d={power_lines[Int(district)]}/>
       <circle class="town" cx={district.town.x} cy={district.town.y} r="4"/>
-    </g>
+    </Mark>
   }
   for ferry in Ferry.all {
-    <g class="ferry is-{status_of(:ferry(ferry)).name}" data-place={ferry.name}>
-      <path class="lane" d={paths.line([ferry.from_pier, ferry.to_pier])}/>
-    </g>
+    lane = paths.line([ferry.from_pier, ferry.to_pier])
+    <Mark place={:ferry(ferry)} class="ferry" data-place={ferry.name} data-tip={tip(:ferry(ferry))}>
+      <path class="wake" d={lane}/>
+      <path class="lane" d={lane}/>
+    </Mark>
   }
 }
 
@@ -60,8 +67,10 @@ pub view Labels() {
 view DepotMark(depot: Depot) {
   live position = session.plan.sites.find_where(site => site.depot == depot)
 
-  <g
-    class="depot is-{status_of(:depot(depot)).name}"
+  <Mark
+    place={:depot(depot)}
+    class="depot"
+    data-tip={tip(:depot(depot))}
     class.best={@position == 0}
     data-place={depot.name}
     transform="translate({depot.position.x} {depot.position.y})"
@@ -70,5 +79,17 @@ view DepotMark(depot: Depot) {
     <text y="6">
       if @position is some(index) { "{index + 1}" } else { "×" }
     </text>
+  </Mark>
+}
+
+// A click shows the place's winds. The timetable has a button for each, for the keyboard.
+view Mark(place: Place, children: view(), ...g) {
+  <g
+    class="mark is-{status_of(place).name}"
+    class.inspected={inspection.place == place}
+    on.click={inspection.show_place(place)}
+    ...
+  >
+    children()
   </g>
 }

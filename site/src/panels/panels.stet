@@ -4,6 +4,7 @@ import widgets/tabs
 import ../inspection { Panel }
 import ../session
 import ../wording
+import ./detail { Detail }
 import ./sites { Sites }
 import ./timetable { Timetable }
 
@@ -28,7 +29,10 @@ pub view Panels() {
     <tabs.Panel id="panels" class="panel" key={inspection.panel}>
       match inspection.panel {
         :staging => <Sites/>
-        :times => <Timetable/>
+        :times => {
+          if inspection.place is some(place) { <Detail place={place}/> }
+          <Timetable/>
+        }
       }
     </tabs.Panel>
   </aside>
