@@ -3,6 +3,7 @@
 header { display: flex; flex-wrap: wrap; align-items: center; gap: 0.4rem; min-height: 3.5rem; }
 h1 { display: flex; align-items: center; gap: 0.5rem; margin: 0 auto 0 0; font-size: 1.2rem; }
 h1 :global(svg) { color: var(--primary); }
+select { width: auto; }
 
 main { display: grid; gap: 0.9rem; }
 

@@ -2,6 +2,8 @@
 import ./playback
 import ./rules/geometry { Point }
 import ./rules/handle { Handle, drag }
+import ./rules/scenarios { Scenario }
+import ./rules/track { Track }
 import ./session
 
 // `scale` turns the pointer's pixels into the units of the handle's own surface.
@@ -62,6 +64,37 @@ pub fn nudge(handle: Handle, event: KeyEvent, step: Point) {
   if @held is not none { return }
   show_drag(handle, if event.shift { way * 5.0 } else { way })
   session.keep_draft()
+}
+
+// A slider's change is shown as it moves, and kept when it's let go.
+pub fn slide(change: fn(edit Track, Size)) {
+  if @held is not none { return }
+  index = @chosen
+  session.preview((edit drill) => change(edit drill.track, index))
+  choose(index)
+}
+
+pub live can_add = session.drill.track.can_add_after(@chosen)
+pub live can_remove = not session.drill.track.is_end(@chosen)
+
+pub fn add_waypoint() {
+  if not @can_add or @held is not none { return }
+  session.keep_draft()
+  show_drag(:bend(@chosen), Point {})
+  session.keep_draft()
+}
+
+pub fn remove_waypoint() {
+  if not @can_remove or @held is not none { return }
+  index = @chosen
+  session.apply((edit drill) => drill.track.remove(index))
+  choose(index - 1)
+}
+
+// The chief's limits and forecast error stay as they are.
+pub fn load(scenario: Scenario) {
+  session.apply((edit drill) => drill.track = scenario.track())
+  choose(2)
 }
 
 fn pointer_position(event: PointerEvent) -> Point { Point { x: event.client_x, y: event.client_y } }

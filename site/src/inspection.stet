@@ -6,6 +6,7 @@ import ./session
 pub table Panel | label: Str {
   staging       | "Staging"
   times         | "Closing times"
+  settings      | "Storm and limits"
 }
 
 pub var panel = Panel.staging

@@ -5,6 +5,7 @@ import ../inspection { Panel }
 import ../session
 import ../wording
 import ./detail { Detail }
+import ./settings { Settings }
 import ./sites { Sites }
 import ./timetable { Timetable }
 
@@ -33,6 +34,7 @@ pub view Panels() {
           if inspection.place is some(place) { <Detail place={place}/> }
           <Timetable/>
         }
+        :settings => <Settings/>
       }
     </tabs.Panel>
   </aside>

@@ -1,0 +1,89 @@
+import test_tabs { BrowserTab, css, open_tab }
+import ../rules/samples { westward }
+import ../rules/survey { Limits }
+import ../rules/track { Waypoint }
+import ../steps { open_westward, pull, saved_drill }
+
+with test_tabs
+
+fn open_settings(y: Int) -> BrowserTab {
+  tab = open_westward(y)
+  tab.click("Storm and limits")
+  tab
+}
+
+test "each slider changes its own part of the chosen waypoint" {
+  tab = open_settings(400)
+  tab.click("Choose A")
+  expect tab.is_disabled("Arrives") and tab.is_disabled("Remove")
+  tab.click("Add next")
+  tab.type("Arrives", "30")
+  tab.type("Strength", "150")
+  tab.type("Reach south-west", "45")
+  expect tab.texts(css(".reading"))[..6]
+    == ["Tue 06:00", "150 km/h", "100 km", "100 km", "45 km", "100 km"]
+  expect saved_drill(tab).track.waypoints[1]
+    == Waypoint { hour: 30, x: 600, y: 400, strength: 150, radii: [100, 100, 45, 100] }
+
+  tab.click("Remove")
+  expect saved_drill(tab).track == westward(400)
+}
+
+test "more forecast error rules a site out, and a higher limit lets it back in" {
+  tab = open_settings(500)
+  expect tab.texts(css(".depot[data-place=galang_works] text")) != ["×"]
+  tab.type("Sideways shift", "40")
+  expect tab.texts(css(".depot[data-place=galang_works] text")) == ["×"]
+  tab.type("Crews and depots", "75")
+  expect tab.texts(css(".depot[data-place=galang_works] text")) != ["×"]
+  tab.type("Ferries", "40")
+  expect saved_drill(tab).limits == Limits { crews: 75, ferries: 40 }
+  tab.click("Undo")
+  expect tab.value("Ferries") == "50" and tab.value("Crews and depots") == "75"
+}
+
+test "undoing a new waypoint leaves one that exists chosen" {
+  tab = open_settings(400)
+  tab.click("Choose A")
+  tab.click("Add next")
+  tab.click("Choose C")
+  tab.click("Undo")
+  expect tab.attribute("Choose B", "aria-pressed") == "true"
+}
+
+test "waypoints can be added until there's no room" {
+  tab = open_settings(400)
+  tab.click("Choose A")
+  for _ in 0..5 { tab.click("Add next") }
+  expect saved_drill(tab).track.waypoints.map(waypoint => Int(waypoint.hour))
+    == [0, 48, 72, 84, 90, 93, 96]
+  expect tab.is_disabled("Add next")
+}
+
+test "Delete removes a waypoint, but not an end, or one that's being dragged" {
+  tab = open_westward(400)
+  tab.press("delete")
+  pull(tab, (600, 400), (600, 500))
+  tab.press("delete")
+  tab.pointer_up()
+  expect tab.count(css(".waypoint")) == 3
+  tab.press("delete")
+  expect saved_drill(tab).track == westward(400)
+}
+
+test "another storm keeps the chief's limits, and can be undone" {
+  tab = open_settings(400)
+  expect tab.value("Storm") == ""
+  tab.type("Ferries", "45")
+  tab.type("Storm", "Stalling in the south")
+  expect tab.count(css(".waypoint")) == 6 and tab.value("Ferries") == "45"
+  tab.click("Undo")
+  expect saved_drill(tab).track == westward(400) and tab.value("Storm") == ""
+}
+
+test "a saved drill that can't be read gives way to the first storm" {
+  tab = open_tab("/")
+  tab.store(:local, "drill", `{"track":{"waypoints":[]},"error":25}`)
+  tab.reload()
+  expect tab.value("Storm") == "crossing"
+}
