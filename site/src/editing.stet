@@ -2,6 +2,7 @@
 import ./playback
 import ./rules/geometry { Point }
 import ./rules/handle { Handle, drag }
+import ./rules/plan { Drill }
 import ./rules/scenarios { Scenario }
 import ./rules/track { Track }
 import ./session
@@ -66,12 +67,20 @@ pub fn nudge(handle: Handle, event: KeyEvent, step: Point) {
   session.keep_draft()
 }
 
-// A slider's change is shown as it moves, and kept when it's let go.
-pub fn slide(change: fn(edit Track, Size)) {
-  if @held is not none { return }
+// A slider's change is shown as it moves, and kept when it's let go. It's ignored while another
+// finger holds a handle.
+pub fn slide(change: fn(edit Drill)) {
+  if @held is none { session.preview(change) }
+}
+
+pub fn slide_waypoint(change: fn(edit Track, Size)) {
   index = @chosen
-  session.preview((edit drill) => change(edit drill.track, index))
+  slide((edit drill) => change(edit drill.track, index))
   choose(index)
+}
+
+pub fn end_slide() {
+  if @held is none { session.keep_draft() }
 }
 
 pub live can_add = session.drill.track.can_add_after(@chosen)

@@ -94,3 +94,11 @@ test "edits still work when nothing can be saved" {
   tab.press_in("Waypoint A", "up")
   expect tab.attribute("Waypoint A", "transform") == "translate(1080 390)"
 }
+
+test "one finger drags a waypoint, and doesn't scroll the page" {
+  tab = open_westward(400)
+  tab.finger_down(css("#chart"), 1080.0, 400.0)
+  tab.finger_move(css("#chart"), 1080.0, 200.0)
+  tab.finger_up()
+  expect positions(tab)[0] == (1080, 200)
+}

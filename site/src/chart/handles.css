@@ -1,4 +1,4 @@
-.knob { cursor: grab; touch-action: none; outline: none; }
+.knob { cursor: grab; outline: none; }
 .knob:active { cursor: grabbing; }
 .face { transition: scale 0.12s; }
 .knob:hover .face, .knob:focus-visible .face { scale: 1.18; }

@@ -24,9 +24,7 @@
 .wake { stroke: transparent; stroke-width: 18; }
 .mark:hover .wake, .inspected .wake { stroke: #ffffff24; }
 .lane { stroke: var(--tone); stroke-width: 2.5; stroke-dasharray: 1 7; stroke-linecap: round; }
-.ferry.is-closed .wake { stroke: transparent; stroke-width: 18; }
-.mark:hover .wake, .inspected .wake { stroke: #ffffff24; }
-.lane { stroke-width: 3.5; stroke-dasharray: 7 7; stroke-linecap: butt; }
+.ferry.is-closed .lane { stroke-width: 3.5; stroke-dasharray: 7 7; stroke-linecap: butt; }
 
 .label {
   text-anchor: middle;

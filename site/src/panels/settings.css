@@ -12,6 +12,7 @@
   font-weight: 400;
 }
 
+.slider > * { grid-column: auto; }
 .slider input { width: 100%; min-width: 0; margin: 0; }
 .reading { font-weight: 600; text-align: right; }
 .note { margin: 0.2rem 0 0; color: var(--muted-foreground); font-size: 0.82rem; }

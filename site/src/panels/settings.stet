@@ -19,7 +19,7 @@ pub view Settings() {
     low={0}
     high={most_error}
     reading="{@drill.error} km a day"
-    on.slide={session.preview((edit drill) => drill.error = value)}
+    on.slide={editing.slide((edit drill) => drill.error = value)}
   />
   <p class="note">
     "By Wednesday, the tested tracks stray up to {@drill.error * 2} km to each side of the forecast."
@@ -31,7 +31,7 @@ pub view Settings() {
     low={lowest_limit}
     high={highest_limit}
     reading="{@drill.limits.crews} km/h"
-    on.slide={session.preview((edit drill) => drill.limits.crews = value)}
+    on.slide={editing.slide((edit drill) => drill.limits.crews = value)}
   />
   <Slider
     label="Ferries"
@@ -39,7 +39,7 @@ pub view Settings() {
     low={lowest_limit}
     high={highest_limit}
     reading="{@drill.limits.ferries} km/h"
-    on.slide={session.preview((edit drill) => drill.limits.ferries = value)}
+    on.slide={editing.slide((edit drill) => drill.limits.ferries = value)}
   />
 }
 
@@ -79,7 +79,7 @@ view WaypointSettings() {
     high={@hours.1}
     step={1}
     reading={hour_text(@waypoint.hour)}
-    on.slide={editing.slide((edit track, index) => track.set_hour(index, value))}
+    on.slide={editing.slide_waypoint((edit track, index) => track.set_hour(index, value))}
   />
   <Slider
     label="Strength"
@@ -87,7 +87,7 @@ view WaypointSettings() {
     low={weakest}
     high={strongest}
     reading="{@waypoint.strength} km/h"
-    on.slide={editing.slide((edit track, index) => track.set_strength(index, value))}
+    on.slide={editing.slide_waypoint((edit track, index) => track.set_strength(index, value))}
   />
   for quadrant in Quadrant.all {
     <Slider
@@ -96,7 +96,9 @@ view WaypointSettings() {
       low={shortest_reach}
       high={longest_reach}
       reading="{@waypoint.radius(quadrant)} km"
-      on.slide={editing.slide((edit track, index) => track.set_radius(index, quadrant, value))}
+      on.slide={editing.slide_waypoint(
+        (edit track, index) => track.set_radius(index, quadrant, value)
+      )}
     />
   }
   <p class="note">"Reach is how far from the eye the wind blows at {gale} km/h."</p>
@@ -123,7 +125,7 @@ view Slider(
       disabled={low == high}
       value={amount}
       on.input={on.slide(value)}
-      on.change={session.keep_draft()}
+      on.change={editing.end_slide()}
     />
     <span class="reading">{reading}</span>
   </label>

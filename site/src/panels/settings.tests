@@ -87,3 +87,14 @@ test "a saved drill that can't be read gives way to the first storm" {
   tab.reload()
   expect tab.value("Storm") == "crossing"
 }
+
+test "a slider is ignored while a handle is held" {
+  tab = open_settings(400)
+  tab.finger_down(css("#chart"), 600.0, 400.0)
+  tab.finger_move(css("#chart"), 600.0, 500.0)
+  tab.type("Ferries", "90")
+  tab.finger_move(css("#chart"), 600.0, 550.0)
+  tab.finger_up()
+  expect saved_drill(tab).track.waypoints.map(waypoint => waypoint.y) == [400, 550, 400]
+  expect saved_drill(tab).limits == Limits {}
+}

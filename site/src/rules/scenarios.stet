@@ -21,24 +21,24 @@ pub fn Scenario.track(self) -> Track {
     :recurving => [
       at(0, 1160, 720, 100, [90, 70, 60, 70]),
       at(18, 960, 610, 150, [120, 100, 70, 90]),
-      at(36, 790, 430, 215, [150, 130, 90, 110]),
+      at(36, 800, 450, 215, [150, 130, 90, 110]),
       at(56, 800, 200, 180, [150, 150, 80, 90]),
-      at(96, 1170, 30, 100, [110, 130, 60, 60]),
+      at(96, 1150, 90, 100, [110, 130, 60, 60]),
     ]
     :stalling => [
       at(0, 1160, 620, 120, [90, 70, 60, 80]),
-      at(16, 860, 590, 160, [120, 100, 80, 100]),
-      at(30, 640, 610, 185, [140, 110, 90, 120]),
-      at(56, 530, 560, 170, [130, 110, 90, 120]),
-      at(70, 280, 600, 130, [100, 90, 70, 90]),
-      at(96, 30, 760, 80, [70, 60, 50, 60]),
+      at(16, 880, 585, 160, [120, 100, 80, 100]),
+      at(30, 700, 550, 185, [140, 110, 90, 120]),
+      at(56, 545, 525, 170, [130, 110, 90, 120]),
+      at(72, 250, 535, 130, [100, 90, 70, 90]),
+      at(96, 50, 680, 80, [70, 60, 50, 60]),
     ]
     :giant => [
-      at(0, 1180, 760, 190, [170, 150, 120, 150]),
-      at(20, 900, 580, 260, [270, 230, 200, 230]),
-      at(36, 640, 440, 280, [310, 250, 220, 260]),
-      at(56, 300, 260, 200, [250, 210, 200, 210]),
-      at(96, 20, 20, 110, [130, 110, 90, 110]),
+      at(0, 1150, 720, 190, [170, 150, 120, 150]),
+      at(16, 985, 610, 260, [270, 230, 200, 230]),
+      at(32, 750, 480, 280, [310, 250, 220, 260]),
+      at(52, 455, 290, 200, [250, 210, 200, 210]),
+      at(96, 50, 40, 110, [130, 110, 90, 110]),
     ]
   })
 }
