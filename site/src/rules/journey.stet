@@ -57,6 +57,7 @@ spec fn Journey.hour_after(self, count: Int) -> Int {
 
 pub fn Journey.end(self) -> Place { @legs.last()?.link.to else @start }
 pub fn Journey.arrives(self) -> Hour { @legs.last()?.arrives else @ready }
+pub fn Journey.travel_hours(self) -> Int { @legs.sum(leg => Int(leg.link.hours)) }
 
 fn Journey.then(self, leg: Leg) -> Journey {
   proved require leg.link.from == @end() and leg.departs >= @arrives()

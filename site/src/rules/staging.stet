@@ -16,8 +16,16 @@ pub fn Site.average_arrival(self) -> Int? {
   if @reached_count() == 0 { none } else { (@arrival_total() * 60).ceil_div(@reached_count()) }
 }
 
-// A better site reaches more targets, or else reaches them sooner, or else has less wind.
-fn Site.standing(self) -> (Int, Int, Int) { (-@reached_count(), @arrival_total(), @peak) }
+fn Site.travel_hours(self) -> Int {
+  @journeys.sum(found => if found is some(journey) { journey.travel_hours() } else { 0 })
+}
+
+// A better site reaches more targets, or else reaches them sooner. Sites often tie on that, since
+// all of their crews wait for the same district to reopen. Then less travel wins, and then less
+// wind.
+fn Site.standing(self) -> (Int, Int, Int, Int) {
+  (-@reached_count(), @arrival_total(), @travel_hours(), @peak)
+}
 
 // Nobody knows what's down until the worst wind has passed, so a crew sets out no sooner.
 pub fn dispatch_hour(target: Target, survey: Survey) -> Hour {
