@@ -7,10 +7,14 @@
   --closing: #fcd34d;
   --closed: #fb7185;
   --reopened: #93c5fd;
+  --ferry-limit: #c4b5fd;
   --background: light-dark(#fff, #07131f);
   --card: light-dark(#fff, #0d1e2f);
   --popover: light-dark(#fff, #12273b);
   --muted: light-dark(#fff, #152b40);
+  --secondary: light-dark(#fff, #152b40);
+  --accent: light-dark(#fff, #1b354e);
+  --muted-foreground: light-dark(#445, #97aec4);
   --border: #1e3850;
   --font-size: 15px;
   font-variant-numeric: tabular-nums;

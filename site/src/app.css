@@ -1,10 +1,5 @@
 .app { max-width: 120rem; margin: 0 auto; padding: 0 0.9rem 0.9rem; }
 
-header { display: flex; flex-wrap: wrap; align-items: center; gap: 0.4rem; min-height: 3.5rem; }
-h1 { display: flex; align-items: center; gap: 0.5rem; margin: 0 auto 0 0; font-size: 1.2rem; }
-h1 :global(svg) { color: var(--primary); }
-select { width: auto; }
-
 main { display: grid; gap: 0.9rem; }
 
 .stage {
@@ -20,7 +15,7 @@ main { display: grid; gap: 0.9rem; }
 /* On a wide screen, the chart is as large as will leave the timeline in view. */
 @media (min-width: 1000px) {
   main {
-    grid-template-columns: min(100% - 27rem, max(50rem, (100dvh - 15.2rem) * 1.5)) minmax(0, 42rem);
+    grid-template-columns: min(100% - 27rem, max(50rem, (100dvh - 17.7rem) * 1.5)) minmax(0, 42rem);
     justify-content: center;
     align-items: start;
   }

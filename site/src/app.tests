@@ -1,4 +1,5 @@
 import test_tabs { css, open_tab }
+import ./steps { open_westward }
 
 with test_tabs
 
@@ -6,5 +7,44 @@ test "the chart shows every district, ferry and depot" {
   tab = open_tab("/")
   expect tab.count(css(".district")) == 17
   expect tab.count(css(".ferry")) == 10
-  expect tab.count(css(".depot")) == 8
+  expect tab.count(css(".depot[data-place]")) == 8
+}
+
+test "the briefing has the recommendation, the journeys and every place's times" {
+  tab = open_westward(650)
+  tab.click("Download a briefing")
+  text = tab.downloads()[0].text()
+  expect text.contains("Stage crews at Galang works.")
+  expect text.contains("Crews stop at 60 km/h, and ferries at 50 km/h.")
+  expect text.contains("To Osha: Wed 12:00\n    Tue 20:00  Drive to Galang, 1 h\n")
+  expect text.contains("To Quilo: Not within the forecast\n")
+  expect text.contains("\n  Nuvo                  Closed Tue 07:00 to Wed 16:00\n")
+  expect text.lines().count(line => line.contains("Closed ") or line.contains("Stays open")) == 35
+}
+
+test "the help opens and closes, and keeps the shortcuts to itself" {
+  tab = open_tab("/")
+  tab.click("How it works")
+  tab.press("delete")
+  tab.click("Close")
+  expect tab.count(css("dialog")) == 0 and tab.count(css(".waypoint")) == 5
+  tab.press("p")
+  expect tab.is_visible("Pause")
+}
+
+test "every panel fits a phone" {
+  tab = open_tab("/")
+  tab.resize(390, 800)
+  for panel in ["Staging", "Closing times", "Storm and limits"] {
+    tab.click(panel)
+    expect not tab.overflows_horizontally(css("html"))
+    expect not tab.overflows_horizontally(css(".panel, .timetable"))
+  }
+}
+
+test "clicking and typing at random never breaks the page" {
+  set_time_limit(120s)
+  tab = open_tab("/")
+  tab.set_frame_rate(2)
+  tab.run_random_steps(60)
 }

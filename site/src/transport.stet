@@ -12,6 +12,7 @@ pub view Transport() {
       if playback.is_playing { "Pause" } else { "Play" }
     </button>
     <p class="clock">{minute_text(playback.minute - playback.minute % step_minutes)}</p>
+    <span class="muted wide-only">"Tested track"</span>
     <div class="segmented" role="group" aria-label="Track to show">
       for shift in Shift.all {
         <button

@@ -4,10 +4,11 @@ import ../rules/geometry { chart_height, chart_width }
 import ./crews
 import ./handles { Handles }
 import ./land
+import ./legend { Legend }
 import ./weather
 
 pub view Chart() {
-  <Zoomable label="Chart" most={4.0}>
+  <Zoomable class="frame" label="Chart" most={4.0}>
     <svg
       id="chart"
       viewBox="0 0 {chart_width} {chart_height}"
@@ -25,4 +26,5 @@ pub view Chart() {
       <Handles/>
     </svg>
   </Zoomable>
+  <Legend/>
 }

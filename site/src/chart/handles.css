@@ -27,3 +27,9 @@ text { text-anchor: middle; pointer-events: none; }
 
 .radius path { fill: var(--primary); stroke: #fff; stroke-width: 2; }
 .reach, .spoke { fill: none; stroke: var(--primary); stroke-opacity: 0.5; pointer-events: none; }
+
+/* A finger needs larger handles on a chart that's drawn small. */
+@media (max-width: 700px) {
+  .face, .knob:hover .face, .knob:focus-visible .face { scale: 2; }
+  .caption { display: none; }
+}

@@ -36,10 +36,15 @@
 }
 
 .name { fill: #fff; font-size: 17px; font-weight: 650; }
-.time { fill: color-mix(in srgb, var(--tone) 65%, white); font-size: 13.5px; font-weight: 550; }
+.time { fill: color-mix(in srgb, var(--tone) 45%, white); font-size: 13.5px; font-weight: 550; }
 
 .depot path { fill: #0b1b2b; stroke: var(--tone); stroke-width: 2; stroke-linejoin: round; }
 .depot text { fill: var(--tone); font-size: 15px; font-weight: 700; text-anchor: middle; }
 .depot.best path { fill: var(--open); filter: drop-shadow(0 0 7px var(--open)); }
 .depot.best text { fill: #06201a; }
 .depot.inspected path { stroke: #fff; stroke-width: 3; }
+
+@media (max-width: 700px) {
+  .name { font-size: 24px; }
+  .time { display: none; }
+}

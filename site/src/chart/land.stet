@@ -87,6 +87,7 @@ view Mark(place: Place, children: view(), ...g) {
   <g
     class="mark is-{status_of(place).name}"
     class.inspected={inspection.place == place}
+    role="presentation"
     on.click={inspection.show_place(place)}
     ...
   >

@@ -12,4 +12,4 @@ path, circle { pointer-events: none; }
 .eye { fill: #081624; stroke: #fff; stroke-width: 2; }
 
 .crew-limit { fill: none; stroke: var(--closed); stroke-width: 2.2; }
-.ferry-limit { fill: none; stroke: #c4b5fd; stroke-width: 1.5; stroke-dasharray: 3 5; }
+.ferry-limit { fill: none; stroke: var(--ferry-limit); stroke-width: 1.5; stroke-dasharray: 3 5; }

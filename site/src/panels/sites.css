@@ -43,3 +43,8 @@ time { flex: none; width: 4.8rem; color: var(--muted-foreground); }
 
 .ruled-out li { display: flex; flex-wrap: wrap; justify-content: space-between; align-items: baseline; gap: 0 0.6rem; padding: 0.15rem 0; }
 .ruled-out b { color: var(--closed); font-weight: 500; }
+
+@media (max-width: 480px) {
+  .targets li { grid-template-columns: 3.6rem 1fr; row-gap: 0; }
+  .targets small { grid-column: 2; text-align: left; }
+}

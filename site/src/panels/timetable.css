@@ -15,3 +15,9 @@
 .any-track { fill: #8c3547; }
 .forecast { fill: var(--closed); }
 .now { fill: #fff; }
+
+@media (max-width: 480px) {
+  .timetable :global(:is(td, th)) { padding-inline: 0.2rem; }
+  .timetable :global(td:nth-child(2)) { width: 15%; }
+  .place { text-align: left; white-space: normal; }
+}

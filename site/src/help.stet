@@ -1,0 +1,48 @@
+// How to use the page, and how it works out its answers.
+import widgets/dialog
+import widgets/shortcuts
+import ./commands { commands }
+
+pub view Help(on.close) {
+  <dialog.Dialog class="help" aria-label="How it works" on.close={on.close()}>
+    <h2 tabindex="-1" autofocus>"How it works"</h2>
+    <h3>"Shape the storm"</h3>
+    <ul>
+      <li>"Drag a lettered waypoint to move the track, or a plus to bend it through a new one."</li>
+      <li>"Drag the chosen waypoint's blue diamonds to set how far its gales reach each way."</li>
+      <li>
+        "On the timeline, drag a waypoint sideways for its timing, and up or down for its strength."
+      </li>
+      <li>"Click a district, a ferry or a depot to see its wind."</li>
+    </ul>
+    <h3>"Read the plan"</h3>
+    <ul>
+      <li>
+        "Five tracks are tested: the forecast, and two to each side. A place closes when any of them "
+        "brings the limit's wind to any of its lines or its route, and reopens after the last has gone. "
+        "So a place can be closed while the storm that you see is still some way off."
+      </li>
+      <li>"Closing times round earlier and reopening times round later, to whole hours."</li>
+      <li>
+        "The hardest-hit lines are those that spend longest, and go furthest, over their poles' rating."
+      </li>
+      <li>
+        "A crew sets out once its line's worst wind has passed. It never races the storm, and only "
+        "uses a road or a ferry that will stay open for the rest of the forecast."
+      </li>
+      <li>
+        "Only a depot that stays below the limit on every track is ranked. The one that reaches the "
+        "most lines soonest comes first. A tie goes to less travel, and then to less wind."
+      </li>
+    </ul>
+    <h3>"Keys"</h3>
+    <p>"Tab to any handle, and move it with the arrow keys. Hold Shift to go further."</p>
+    <shortcuts.Sheet commands={commands}/>
+    <footer>
+      <small>
+        "The islands and the wind model are made up. This is for drills, and never for a real storm."
+      </small>
+      <button class="primary" on.click={on.close()}>"Close"</button>
+    </footer>
+  </dialog.Dialog>
+}
