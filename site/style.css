@@ -13,7 +13,7 @@
   --popover: light-dark(#fff, #12273b);
   --muted: light-dark(#fff, #152b40);
   --secondary: light-dark(#fff, #152b40);
-  --accent: light-dark(#fff, #1b354e);
+  --accent: light-dark(#fff, #172f46);
   --muted-foreground: light-dark(#445, #97aec4);
   --border: #1e3850;
   --font-size: 15px;
