@@ -26,3 +26,9 @@ test "the keys change the first waypoint's strength, but not its hour" {
   first = saved_drill(tab).track.waypoints[0]
   expect (first.hour, first.strength) == (0, 225)
 }
+
+test "the playhead is over the hour that the clock shows" {
+  tab = open_westward(400)
+  tab.type("Time", "{72 * 60}")
+  expect tab.attribute(css(".playhead"), "style")?.contains("left: 75%") == true
+}

@@ -52,3 +52,9 @@ test "the shown site's crews are drawn along their routes once they've set out" 
   tab.click("Emba wharf")
   expect tab.attribute(css(".route.crew-1"), "d")?.starts_with("M940 120L") == true
 }
+
+test "the swath runs from the first waypoint's ring to the last one's" {
+  tab = open_westward(400)
+  swath = tab.attribute(css(".swath"), "d") else ""
+  expect swath.starts_with("M1180 400L") and swath.contains("ZM220 400L")
+}

@@ -75,3 +75,10 @@ test "a storm that stays at sea leaves the calmest depot first" {
   expect tab.count(css(".targets li")) == 0 and tab.count(css(".site")) == 8
   expect tab.texts(css(".site b")).last() == "Pandi camp"
 }
+
+test "a line's bar is its share of the worst line's damage" {
+  // Over the forecast, Mirra's wind is 2,405 km/h-hours above its rating, and Osha's is 2,295.
+  tab = open_westward(650)
+  bars = tab.bounding_boxes(css(".bar span"))
+  expect (bars[1].width / bars[0].width).is_near(2295.0 / 2405.0, 0.02)
+}

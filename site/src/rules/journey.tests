@@ -40,3 +40,15 @@ test "in calm weather every depot can reach every district" {
     for district in District.all { expect stops(survey, depot, 0, district) != "no way" }
   }
 }
+
+// The claims only keep a crew off a closed ferry if its link says that it is one.
+test "every link between two islands names the ferry that joins its ends" {
+  for link in links {
+    :district(from) = link.from else continue
+    :district(to) = link.to else panic("every link leads to a district")
+    match link.ferry {
+      some(ferry) => expect Set.of([ferry.from, ferry.to]) == Set.of([from, to])
+      none => expect from.island == to.island
+    }
+  }
+}

@@ -45,3 +45,9 @@ test "a saved track that goes back in time isn't read" {
   expect json.try_decode<Track>(saved) == three_points()
   expect json.try_decode<Track>(saved.replace(`"hour":40`, `"hour":95`)) is none
 }
+
+test "a waypoint's storm has gales out to each quadrant's own radius" (quadrant: Quadrant) {
+  waypoint = three_points().waypoints[1]
+  edge = waypoint.eye() + quadrant.axis() * F64(waypoint.radius(quadrant))
+  expect waypoint.storm().wind_at(edge).is_near(60.0, 1e-6)
+}
