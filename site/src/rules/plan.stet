@@ -1,8 +1,10 @@
-// Everything that the page works out from a drill, and the two promises that it makes about that.
+// Everything that the page works out from a drill, and what it promises about that.
 import json { Json }
 import ./clock { Hour, forecast_hours, steps_per_hour }
+import ./closure { Closure }
 import ./course { Course, Shift }
 import ./damage { Target, hardest_hit }
+import ./exposure { Exposure }
 import ./islands { Place }
 import ./journey { Leg, is_safe }
 import ./staging { Site, rank_sites }
@@ -27,29 +29,61 @@ pub type Plan {
   pub readonly sites: List<Site>,
 }
 
-// On every tested track, the wind here is below the limit from one hour until another.
-spec fn Drill.is_below(self, limit: Int, place: Place, from: Int, until: Int) -> Bool {
+// The claims spell out a drill's winds and limits for themselves, so that a slip in Drill.course,
+// winds_at or Limits.at can't change them too.
+spec fn Drill.winds(self, shift: Shift, place: Place) -> [Int] {
+  Course(@track, shift, @error).winds_over(place.spots())
+}
+
+spec fn Drill.limit(self, place: Place) -> Int {
+  match place {
+    :district(_) | :depot(_) => @limits.crews
+    :ferry(_) => @limits.ferries
+  }
+}
+
+// The exposure has this place's limit, and its wind on each tested track.
+spec fn Drill.gives(self, place: Place, exposure: Exposure) -> Bool {
+  exposure.limit == @limit(place)
+    and exposure.by_track.size == Shift.all.size
+    and (every shift: Shift { exposure.by_track[Int(shift)] == @winds(shift, place) })
+}
+
+// On every tested track, the wind here is below its limit from one hour until another.
+spec fn Drill.is_calm(self, place: Place, from: Int, until: Int) -> Bool {
   every shift: Shift {
-    every step, wind in @course(shift).winds_over(place.spots()) {
-      if from * steps_per_hour <= step < until * steps_per_hour { wind < limit }
+    every step, wind in @winds(shift, place) {
+      if from * steps_per_hour <= step < until * steps_per_hour { wind < @limit(place) }
     }
   }
 }
 
+// The place is calm whenever it's open, and isn't in the first or the last hour that it's closed.
+spec fn Drill.calls_for(self, place: Place, closure: Closure?) -> Bool {
+  closed = closure else return @is_calm(place, 0, forecast_hours)
+  @is_calm(place, 0, closed.closes)
+    and @is_calm(place, closed.reopens, forecast_hours)
+    and not @is_calm(place, closed.closes, closed.closes + 1)
+    and not @is_calm(place, closed.reopens - 1, closed.reopens)
+}
+
 spec fn Drill.permits(self, leg: Leg) -> Bool {
   Leg { link, departs, arrives } = leg
-  @is_below(@limits.at(link.from), link.from, departs, arrives)
-    and @is_below(@limits.at(link.to), link.to, departs, arrives)
-    and (if link.ferry is some(ferry) {
-      @is_below(@limits.ferries, :ferry(ferry), departs, arrives)
-    })
+  @is_calm(link.from, departs, arrives)
+    and @is_calm(link.to, departs, arrives)
+    and (if link.ferry is some(ferry) { @is_calm(:ferry(ferry), departs, arrives) })
 }
 
 pub fn Plan.new(drill: Drill) -> Plan {
+  // The tracks that are drawn, and the winds and limits that are surveyed, are this drill's.
+  claim identical(result.courses, Shift.all.map(shift => Course(drill.track, shift, drill.error)))
+  claim every place: Place { drill.gives(place, result.survey.at(place)) }
+
+  // Closing times round earlier and reopening times round later, by less than an hour.
+  claim every place: Place { drill.calls_for(place, result.survey.at(place).closure) }
+
   // Crews are never told to wait out the storm where it's too windy.
-  claim every site in result.sites {
-    drill.is_below(drill.limits.crews, :depot(site.depot), 0, forecast_hours)
-  }
+  claim every site in result.sites { drill.is_calm(:depot(site.depot), 0, forecast_hours) }
 
   // Crews are never at sea, or on the road, when it's too windy there.
   claim every site in result.sites {
@@ -64,8 +98,12 @@ pub fn Plan.new(drill: Drill) -> Plan {
   survey = Survey(courses, drill.limits)
   targets = hardest_hit(survey)
   sites = rank_sites(targets, survey)
-  prove every place: Place { agrees(drill, survey, place) } by {
-    survey_agrees(drill, courses, survey, place)
+  prove every place: Place { drill.gives(place, survey.at(place)) } by {
+    has_each_track(drill, courses, place, survey.at(place))
+  }
+
+  prove every place: Place { agrees(drill, place, survey.at(place)) } by {
+    exposure_agrees(drill, place, survey.at(place))
   }
 
   prove every leg: Leg {
@@ -75,24 +113,26 @@ pub fn Plan.new(drill: Drill) -> Plan {
   Plan { courses, survey, targets, sites }
 }
 
-// Whenever the survey calls a place calm for good, so does the drill that it was made from.
-spec fn agrees(drill: Drill, survey: Survey, place: Place) -> Bool {
-  every from: Hour {
-    if survey.at(place).is_calm(from, forecast_hours) {
-      drill.is_below(drill.limits.at(place), place, from, forecast_hours)
-    }
-  }
+proof fn has_each_track(drill: Drill, courses: [Course], place: Place, exposure: Exposure) {
+  require identical(courses, Shift.all.map(shift => drill.course(shift)))
+  require exposure.by_track == winds_at(place, courses)
+  require exposure.limit == drill.limits.at(place)
+  claim drill.gives(place, exposure)
 }
 
-proof fn survey_agrees(drill: Drill, courses: [Course], survey: Survey, place: Place) {
-  require identical(courses, Shift.all.map(shift => drill.course(shift)))
-  require survey.at(place).by_track == winds_at(place, courses)
-  require survey.at(place).limit == drill.limits.at(place)
-  claim agrees(drill, survey, place)
+// An exposure's closure, and the hours from which it's calm for good, are right for the drill.
+spec fn agrees(drill: Drill, place: Place, exposure: Exposure) -> Bool {
+  drill.calls_for(place, exposure.closure)
+    and (every from: Hour {
+      if exposure.is_calm(from, forecast_hours) { drill.is_calm(place, from, forecast_hours) }
+    })
+}
 
-  prove every shift: Shift {
-    survey.at(place).by_track[Int(shift)] == drill.course(shift).winds_over(place.spots())
-  }
+proof fn exposure_agrees(drill: Drill, place: Place, exposure: Exposure) {
+  require drill.gives(place, exposure)
+  claim agrees(drill, place, exposure)
+
+  prove every i, winds in exposure.by_track { winds == drill.winds(Shift.all[i], place) }
 }
 
 pub fn Plan.course(self, shift: Shift) -> read Course { @courses[Int(shift)] }

@@ -9,6 +9,14 @@ test "a storm along y = 650 hits Orosa's wooden lines, and leaves the northern d
   expect plan.sites.all(site => site.depot.position.y < 400.0)
 }
 
+test "a plan's closing times follow the drill's own limits" {
+  // Along y = 375, winds of 40 km/h are over this ferry from 46:17 to 79:43. Winds of 120 km/h
+  // reach 40 km, and are over Galang works, 20 km off the track, from 37:44 to 44:40.
+  plan = Plan(Drill { track: westward(375), error: 0, limits: Limits { crews: 120, ferries: 40 } })
+  expect plan.survey.at(:ferry(:faro_kessa)).closure == Closure { closes: 46, reopens: 80 }
+  expect plan.survey.at(:depot(:galang_works)).closure == Closure { closes: 37, reopens: 45 }
+}
+
 test "nothing is recommended when every depot gets the limit's wind" {
   drill = Drill { track: Scenario.giant.track(), error: 80, limits: Limits { crews: 40 } }
   expect Plan(drill).recommended() is none

@@ -18,6 +18,10 @@ pub fn Limits.at(self, place: Place) -> Limit {
 }
 
 pub type Survey { districts: List<Exposure>, depots: List<Exposure>, ferries: List<Exposure> }
+  // No place is left out.
+  claim @districts.size == District.all.size
+    and @depots.size == Depot.all.size
+    and @ferries.size == Ferry.all.size
 
 pub fn Survey.new(courses: [Course], limits: Limits) -> Survey {
   require courses.size > 0
