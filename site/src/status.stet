@@ -1,11 +1,18 @@
 // How a place stands at some moment, and the words for its times.
-import ./rules/clock { Minute, hour_text }
+import ./rules/clock { Minute, forecast_hours, hour_text }
 import ./rules/closure { Closure }
 import ./rules/exposure { Exposure }
 
 pub type Status = open | closing | closed | reopened
 
 pub fn status_at(exposure: Exposure, minute: Minute) -> Status {
+  // A place is never shown as open while it's too windy, or as reopened with more wind to come.
+  claim if result != :closed { exposure.is_calm(minute / 60, minute / 60 + 1) }
+  claim if result == :reopened { exposure.is_calm(minute / 60, forecast_hours) }
+  claim if result == :closing { exposure.is_calm(0, minute / 60) }
+  claim (result == :open) == exposure.is_calm(0, forecast_hours)
+  claim (result == :closed) == exposure.is_closed_at(minute)
+
   closure = exposure.closure else return :open
   if exposure.is_closed_at(minute) { return :closed }
   if minute < closure.closes * 60 { :closing } else { :reopened }

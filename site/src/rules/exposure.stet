@@ -60,14 +60,28 @@ pub fn Exposure.clear_from(self) -> Hour {
 pub fn Exposure.is_closed_at(self, minute: Minute) -> Bool {
   claim if not result { @is_calm(minute / 60, minute / 60 + 1) }
 
+  // The forecast's very last minute goes with the hour before it.
+  spec hour = min(minute / 60, forecast_hours - 1)
+  claim result == (@closure is some(times) and times.closes <= hour < times.reopens)
+
   closed = @closure else return false
   closed.closes * 60 <= minute and (minute < closed.reopens * 60 or closed.is_open_ended())
 }
 
-pub fn Exposure.peak(self) -> Int { @worst.max() else panic("a forecast has steps") }
+pub fn Exposure.peak(self) -> Int {
+  claim @worst.has(result) and @worst.all(wind => wind <= result)
+
+  @worst.max() else panic("a forecast has steps")
+}
 
 // The first whole hour by which the strongest wind is over.
 pub fn Exposure.peak_over(self) -> Hour {
+  claim every step, wind in @worst {
+    if wind == @peak() { step / steps_per_hour < result }
+  }
+
+  claim any step, wind in @worst { wind == @peak() and step / steps_per_hour == result - 1 }
+
   peak = @peak()
   last = @worst.find_last_where(wind => wind == peak) else panic("the peak is in some step")
   (last + 1).ceil_div(steps_per_hour)
@@ -75,6 +89,10 @@ pub fn Exposure.peak_over(self) -> Hour {
 
 // What the closure would be if the storm were sure to take one track.
 pub fn Exposure.closure_on(self, shift: Shift) -> Closure? {
+  require Int(shift) < @by_track.size
+  spec winds = @by_track[Int(shift)]
+  claim covers(result, winds, @limit) and is_tight(result, winds, @limit)
+
   closure_of(@by_track[Int(shift)], @limit)
 }
 
