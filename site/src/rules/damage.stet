@@ -12,20 +12,28 @@ pub fn damage(district: District, survey: Survey) -> Int {
 
 pub data Target { district: District, damage: Int }
 
-// The lines that crews are sent to, worst first.
-pub fn hardest_hit(survey: Survey) -> List<Target> {
-  claim result.size <= most_targets
-  claim every target in result {
-    target.damage == damage(target.district, survey) and target.damage > 0
-  }
+// Each target is damaged and listed once, worst first, and none that's left out is worse.
+pub spec fn are_hardest_hit(targets: [Target], survey: Survey) -> Bool {
+  targets.size <= most_targets
+    and (every target in targets {
+      target.damage == damage(target.district, survey) and target.damage > 0
+    })
+    and (every i, later in targets {
+      every earlier in targets[..i] {
+        earlier.district != later.district and earlier.damage >= later.damage
+      }
+    })
+    and (every district: District {
+      if damage(district, survey) > 0 and not targets.any(target => target.district == district) {
+        targets.size == most_targets
+          and targets.all(target => target.damage >= damage(district, survey))
+      }
+    })
+}
 
-  claim every i in 1..result.size { result[i - 1].damage >= result[i].damage }
-  claim every district: District {
-    if damage(district, survey) > 0 and not result.any(target => target.district == district) {
-      result.size == most_targets
-        and result.all(target => target.damage >= damage(district, survey))
-    }
-  }
+// The lines that crews are sent to.
+pub fn hardest_hit(survey: Survey) -> List<Target> {
+  claim are_hardest_hit(result, survey)
 
   var targets = District.all.map(district => Target { district, damage: damage(district, survey) })
   targets.retain(target => target.damage > 0)

@@ -97,19 +97,30 @@ fn opens(link: Link, survey: Survey) -> Hour {
   max(ends, survey.at(:ferry(ferry)).clear_from())
 }
 
+// It's an allowed journey to `end`, and none arrives sooner. It's none only if there isn't one.
+pub spec fn is_fastest(
+  found: Journey?,
+  network: [Link],
+  survey: Survey,
+  start: Place,
+  ready: Hour,
+  end: Place,
+) -> Bool {
+  (if found is some(journey) {
+    journey.end() == end and journey.is_allowed(network, survey, start, ready)
+  })
+    and (every other: Journey {
+      if other.end() == end and other.is_allowed(network, survey, start, ready) {
+        found is some(journey) and journey.arrives() <= other.arrives()
+      }
+    })
+}
+
 // The best journey that's been found so far to each place.
 type Best = Map<Place, Journey>
 
 pub fn fastest(network: [Link], survey: Survey, start: Place, ready: Hour, end: Place) -> Journey? {
-  claim if result is some(journey) {
-    journey.end() == end and journey.is_allowed(network, survey, start, ready)
-  }
-
-  claim every other: Journey {
-    if other.end() == end and other.is_allowed(network, survey, start, ready) {
-      result is some(journey) and journey.arrives() <= other.arrives()
-    }
-  }
+  claim is_fastest(result, network, survey, start, ready, end)
 
   var best = Best(), is_settled = false
   best[start] = Journey { start, ready, legs: [] }

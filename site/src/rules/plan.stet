@@ -3,11 +3,11 @@ import json { Json }
 import ./clock { Hour, forecast_hours, steps_per_hour }
 import ./closure { Closure }
 import ./course { Course, Shift }
-import ./damage { Target, hardest_hit }
+import ./damage { Target, are_hardest_hit, hardest_hit }
 import ./exposure { Exposure }
-import ./islands { Place }
+import ./islands { Depot, Place }
 import ./journey { Leg, is_safe }
-import ./staging { Site, rank_sites }
+import ./staging { Site, are_ranked, rank_sites }
 import ./survey { Limits, Survey, winds_at }
 import ./track { Track }
 
@@ -28,6 +28,9 @@ pub type Plan {
   pub readonly targets: List<Target>,
   pub readonly sites: List<Site>,
 }
+  claim are_hardest_hit(@targets, @survey)
+  claim every site in @sites { site.serves(@targets, @survey) }
+  claim are_ranked(@sites)
 
 // The claims spell out a drill's winds and limits for themselves, so that a slip in Drill.course,
 // winds_at or Limits.at can't change them too.
@@ -85,6 +88,13 @@ pub fn Plan.new(drill: Drill) -> Plan {
   // Crews are never told to wait out the storm where it's too windy.
   claim every site in result.sites { drill.is_calm(:depot(site.depot), 0, forecast_hours) }
 
+  // No depot that's safe is passed over.
+  claim every depot: Depot {
+    if drill.is_calm(:depot(depot), 0, forecast_hours) {
+      result.sites.any(site => site.depot == depot)
+    }
+  }
+
   // Crews are never at sea, or on the road, when it's too windy there.
   claim every site in result.sites {
     every found in site.journeys {
@@ -124,7 +134,7 @@ proof fn has_each_track(drill: Drill, courses: [Course], place: Place, exposure:
 spec fn agrees(drill: Drill, place: Place, exposure: Exposure) -> Bool {
   drill.calls_for(place, exposure.closure)
     and (every from: Hour {
-      if exposure.is_calm(from, forecast_hours) { drill.is_calm(place, from, forecast_hours) }
+      exposure.is_calm(from, forecast_hours) == drill.is_calm(place, from, forecast_hours)
     })
 }
 
@@ -136,4 +146,12 @@ proof fn exposure_agrees(drill: Drill, place: Place, exposure: Exposure) {
 }
 
 pub fn Plan.course(self, shift: Shift) -> read Course { @courses[Int(shift)] }
-pub fn Plan.recommended(self) -> read Site? { @sites.first() }
+
+pub fn Plan.recommended(self) -> read Site? {
+  claim (result is none) == @sites.is_empty()
+  claim if result is some(best) {
+    @sites.has(best) and (every site in @sites { best.is_as_good_as(site) })
+  }
+
+  @sites.first()
+}

@@ -17,6 +17,14 @@ test "a plan's closing times follow the drill's own limits" {
   expect plan.survey.at(:depot(:galang_works)).closure == Closure { closes: 37, reopens: 45 }
 }
 
+test "a small storm that stays over Lomi damages one line, and all eight depots are ranked" {
+  var track = westward(400)
+  for end in 0..2 { track.move_to(end, 960, 470) }
+  plan = Plan(Drill { track, error: 0 })
+  expect plan.targets.map(target => target.district) == [:lomi]
+  expect plan.sites.size == 8
+}
+
 test "nothing is recommended when every depot gets the limit's wind" {
   drill = Drill { track: Scenario.giant.track(), error: 80, limits: Limits { crews: 40 } }
   expect Plan(drill).recommended() is none

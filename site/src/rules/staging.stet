@@ -1,8 +1,8 @@
 // Ranks the depots as staging sites.
 import ./clock { Hour, forecast_hours }
 import ./damage { Target }
-import ./islands { Depot }
-import ./journey { Journey, fastest, is_safe, links }
+import ./islands { Depot, Place }
+import ./journey { Journey, fastest, is_fastest, is_safe, links }
 import ./survey { Survey }
 
 // A depot that's safe to stage at. It sends a crew to each target, or none if there's no way there.
@@ -11,8 +11,13 @@ pub data Site { depot: Depot, peak: Int, journeys: List<Journey?> }
 pub fn Site.reached_count(self) -> Int { @journeys.count(journey => journey is not none) }
 fn Site.arrival_total(self) -> Int { @journeys.sum(journey => Int(journey?.arrives() else 0)) }
 
-// The average time at which its crews arrive, in minutes.
+// The average time at which its crews arrive, rounded up to a minute.
 pub fn Site.average_arrival(self) -> Int? {
+  claim (result is none) == (lines_reached(self) == 0)
+  claim if result is some(minute) {
+    (minute - 1) * lines_reached(self) < total_arrival(self) * 60 <= minute * lines_reached(self)
+  }
+
   if @reached_count() == 0 { none } else { (@arrival_total() * 60).ceil_div(@reached_count()) }
 }
 
@@ -24,6 +29,8 @@ fn Site.travel_hours(self) -> Int {
 // all of their crews wait for the same district to reopen. Then less travel wins, and then less
 // wind.
 fn Site.standing(self) -> (Int, Int, Int, Int) {
+  claim result == (-lines_reached(self), total_arrival(self), total_travel(self), @peak)
+
   (-@reached_count(), @arrival_total(), @travel_hours(), @peak)
 }
 
@@ -40,8 +47,20 @@ pub spec fn Site.travels_safely(self, survey: Survey) -> Bool {
   }
 }
 
+// The site has its depot's peak, and for each target in turn, the fastest journey from its depot
+// that sets out once that target's worst wind is over.
+pub spec fn Site.serves(self, targets: [Target], survey: Survey) -> Bool {
+  @peak == survey.at(:depot(@depot)).peak()
+    and @journeys.size == targets.size
+    and (every i, target in targets {
+      line = Place.district(target.district)
+      is_fastest(@journeys[i], links, survey, :depot(@depot), survey.at(line).peak_over(), line)
+    })
+}
+
 fn site_at(depot: Depot, targets: [Target], survey: Survey) -> Site {
   claim result.depot == depot and result.travels_safely(survey)
+  claim result.serves(targets, survey)
 
   journeys = targets.map(
     target => fastest(
@@ -55,6 +74,44 @@ fn site_at(depot: Depot, targets: [Target], survey: Survey) -> Site {
   Site { depot, peak: survey.at(:depot(depot)).peak(), journeys }
 }
 
+// The order of the sites, stated apart from Site.standing so that a slip there can't change it too.
+// Of two sites that reach as many targets, the one with the lower total has the sooner average.
+pub spec fn Site.is_as_good_as(self, other: Site) -> Bool {
+  if lines_reached(self) != lines_reached(other) {
+    return lines_reached(self) > lines_reached(other)
+  }
+
+  if total_arrival(self) != total_arrival(other) {
+    return total_arrival(self) < total_arrival(other)
+  }
+
+  if total_travel(self) != total_travel(other) { return total_travel(self) < total_travel(other) }
+  @peak <= other.peak
+}
+
+spec fn lines_reached(site: Site) -> Int { site.journeys.count(found => found is not none) }
+
+spec fn total_arrival(site: Site) -> Int {
+  site.journeys.sum(found => if found is some(journey) { Int(journey.arrives()) } else { 0 })
+}
+
+spec fn total_travel(site: Site) -> Int {
+  site.journeys.sum(found => if found is some(journey) {
+    journey.legs.sum(leg => Int(leg.link.hours))
+  } else {
+    0
+  })
+}
+
+// No depot is listed twice, or below a worse one.
+pub spec fn are_ranked(sites: [Site]) -> Bool {
+  every later in 0..sites.size {
+    every earlier in 0..later {
+      sites[earlier].depot != sites[later].depot and sites[earlier].is_as_good_as(sites[later])
+    }
+  }
+}
+
 // The best site comes first. A depot that any track closes isn't in the list at all.
 pub fn rank_sites(targets: [Target], survey: Survey) -> List<Site> {
   claim every depot: Depot {
@@ -64,12 +121,34 @@ pub fn rank_sites(targets: [Target], survey: Survey) -> List<Site> {
   claim every site in result { site == site_at(site.depot, targets, survey) }
   claim every site in result { site.travels_safely(survey) }
   claim every i in 1..result.size { result[i - 1].standing() <= result[i].standing() }
+  claim every site in result { site.serves(targets, survey) }
+  claim are_ranked(result)
 
   safe = Depot.all.filter(depot => survey.at(:depot(depot)).stays_open())
   sites = safe.map(depot => site_at(depot, targets, survey))
   prove every depot: Depot { Depot.all[Int(depot)] == depot }
   prove every depot: Depot { safe.has(depot) == survey.at(:depot(depot)).stays_open() }
   prove every depot: Depot { sites.any(site => site.depot == depot) == safe.has(depot) }
+  prove every j in 0..safe.size {
+    every i in 0..j { safe[i] != safe[j] }
+  }
 
-  sites.sorted_by(site => site.standing())
+  prove every j in 0..sites.size {
+    every i in 0..j { sites[i].depot != sites[j].depot }
+  }
+
+  ranked = sites.sorted_by(site => site.standing())
+  prove every j in 0..ranked.size {
+    every i in 0..j { ranked[i].depot != ranked[j].depot }
+  }
+
+  prove every j in 0..ranked.size {
+    every i in 0..j { ranked[i].standing() <= ranked[j].standing() }
+  }
+
+  prove every j in 0..ranked.size {
+    every i in 0..j { ranked[i].is_as_good_as(ranked[j]) }
+  }
+
+  ranked
 }
