@@ -75,6 +75,16 @@ pub const roads: List<Road> = [
 
 // Where a district's lines end. Two districts share the road between them half and half.
 pub fn District.line_ends(self) -> List<Point> {
+  // Crews drive to every pier and depot, so the wind has to be watched on the way to each.
+  claim every ferry in Ferry.all {
+    (if ferry.from == self { is_among(ferry.from_pier, result) })
+      and (if ferry.to == self { is_among(ferry.to_pier, result) })
+  }
+
+  claim every depot in Depot.all {
+    if depot.district == self { is_among(depot.position, result) }
+  }
+
   var ends: List<Point> = [@corner]
   for road in roads {
     if road.from == self or road.to == self { ends.push(road.from.town.toward(road.to.town, 0.5)) }
@@ -90,6 +100,10 @@ pub fn District.line_ends(self) -> List<Point> {
   }
 
   ends
+}
+
+spec fn is_among(wanted: Point, ends: [Point]) -> Bool {
+  any end in ends { identical(end, wanted) }
 }
 
 // Anything that has closing and reopening times.

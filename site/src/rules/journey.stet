@@ -2,11 +2,34 @@
 // only use a place once it has reopened for good. Nothing is known after the forecast ends, so no
 // journey runs past that.
 import ./clock { Hour, forecast_hours }
-import ./islands { Depot, Ferry, Place, roads }
+import ./islands { Depot, Ferry, Island, Place, roads }
 import ./survey { Survey }
 
 // One way along a road, or across on a ferry.
-pub data Link { from: Place, to: Place, hours: Hour, ferry: Ferry? = none }
+pub type Link {
+  pub readonly from: Place,
+  pub readonly to: Place,
+  pub readonly hours: Hour,
+  pub readonly ferry: Ferry? = none,
+}
+  // A crew is only kept off a closed ferry if its link says that it is one.
+  claim match @ferry {
+    some(ferry) => sails_between(ferry, @from, @to)
+    none => island_of(@from) is not none and island_of(@from) == island_of(@to)
+  }
+
+pub spec fn sails_between(ferry: Ferry, one: Place, other: Place) -> Bool {
+  (one == :district(ferry.from) and other == :district(ferry.to))
+    or (one == :district(ferry.to) and other == :district(ferry.from))
+}
+
+pub spec fn island_of(place: Place) -> Island? {
+  match place {
+    :district(district) => district.island
+    :depot(depot) => depot.district.island
+    :ferry(_) => none
+  }
+}
 
 pub const links: List<Link> = all_links()
 

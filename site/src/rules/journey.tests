@@ -52,3 +52,27 @@ test "every link between two islands names the ferry that joins its ends" {
     }
   }
 }
+
+// The claims only say that a journey is the fastest over these links.
+test "every road and ferry runs both ways in its own time, and every depot is an hour from town" {
+  expect links.size == 2 * roads.size + 2 * Ferry.all.size + Depot.all.size
+  for road in roads {
+    expect hours_each_way(road.from, road.to) == [road.hours, road.hours]
+  }
+
+  for ferry in Ferry.all {
+    expect hours_each_way(ferry.from, ferry.to) == [ferry.hours, ferry.hours]
+  }
+
+  for depot in Depot.all {
+    expect hours_of(:depot(depot), :district(depot.district)) == [1]
+  }
+}
+
+fn hours_of(from: Place, to: Place) -> List<Int> {
+  links.filter(link => link.from == from and link.to == to).map(link => Int(link.hours))
+}
+
+fn hours_each_way(one: District, other: District) -> List<Int> {
+  hours_of(:district(one), :district(other)) + hours_of(:district(other), :district(one))
+}

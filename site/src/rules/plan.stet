@@ -6,7 +6,7 @@ import ./course { Course, Shift }
 import ./damage { Target, are_hardest_hit, hardest_hit }
 import ./exposure { Exposure }
 import ./islands { Depot, Place }
-import ./journey { Leg, is_safe }
+import ./journey { Leg, is_safe, island_of, sails_between }
 import ./staging { Site, are_ranked, rank_sites }
 import ./survey { Limits, Survey, winds_at }
 import ./track { Track }
@@ -77,6 +77,15 @@ spec fn Drill.permits(self, leg: Leg) -> Bool {
     and (if link.ferry is some(ferry) { @is_calm(:ferry(ferry), departs, arrives) })
 }
 
+// If the leg ends on another island, a ferry makes that crossing, and any closure of it is over.
+spec fn has_open_ferry(leg: Leg, survey: Survey) -> Bool {
+  if island_of(leg.link.from) != island_of(leg.link.to) {
+    leg.link.ferry is some(ferry)
+      and sails_between(ferry, leg.link.from, leg.link.to)
+      and (if survey.at(:ferry(ferry)).closure is some(closed) { closed.reopens <= leg.departs })
+  }
+}
+
 pub fn Plan.new(drill: Drill) -> Plan {
   // The tracks that are drawn, and the winds and limits that are surveyed, are this drill's.
   claim identical(result.courses, Shift.all.map(shift => Course(drill.track, shift, drill.error)))
@@ -95,11 +104,12 @@ pub fn Plan.new(drill: Drill) -> Plan {
     }
   }
 
-  // Crews are never at sea, or on the road, when it's too windy there.
+  // Crews are never at sea, or on the road, when it's too windy there. Nor are they sent to a
+  // ferry that the timetable says is closed.
   claim every site in result.sites {
     every found in site.journeys {
       if found is some(journey) {
-        every leg in journey.legs { drill.permits(leg) }
+        every leg in journey.legs { drill.permits(leg) and has_open_ferry(leg, result.survey) }
       }
     }
   }
@@ -117,7 +127,7 @@ pub fn Plan.new(drill: Drill) -> Plan {
   }
 
   prove every leg: Leg {
-    if is_safe(leg.link, leg.departs, survey) { drill.permits(leg) }
+    if is_safe(leg.link, leg.departs, survey) { drill.permits(leg) and has_open_ferry(leg, survey) }
   }
 
   Plan { courses, survey, targets, sites }
