@@ -52,8 +52,14 @@ fn shifted(waypoints: [Waypoint], km_a_day: F64) -> List<Knot> {
   })
 }
 
+// A storm that stands still faces the way that it last went, or else the way that it will first go.
 fn heading(eyes: [Point], index: Int) -> Point {
-  (eyes[min(index + 1, eyes.size - 1)] - eyes[max(index - 1, 0)]).direction()
+  (before, here, after) =
+    (eyes[max(index - 1, 0)], eyes[index], eyes[min(index + 1, eyes.size - 1)])
+  if before != here or after != here { return (after - before).direction() }
+  if eyes[..index].last_where(eye => eye != here) is some(last) { return (here - last).direction() }
+  next = eyes.first_where(eye => eye != here) else here
+  (next - here).direction()
 }
 
 fn along(knots: [Knot], minute: Minute) -> Storm {

@@ -1,6 +1,9 @@
+import ./clock { Hour }
 import ./closure { Closure, closure_of }
 import ./geometry { point }
 import ./samples { westward }
+import ./scenarios { Scenario }
+import ./wind { Reach }
 
 fn is_at(storm: Storm, x: Int, y: Int) -> Bool { (storm.eye - point(x, y)).length() < 1e-6 }
 
@@ -29,6 +32,103 @@ test "a storm that's going west is shifted south for left and north for right, m
     expect is_at(course.storm_at(48 * 60), 600, (400 + y) / 2)
     expect is_at(course.storm_at(96 * 60), 120, y)
   }
+}
+
+fn through(stops: [(Hour, Int, Int)]) -> Track {
+  Track(stops.map(((hour, x, y)) => Waypoint { hour, x, y, strength: 220, radii: [100; 4] }))
+}
+
+// Where the eye is on each tested track, from far left to far right, to the nearest kilometer.
+fn eyes_at(track: Track, error: Int, hour: Hour) -> List<Point> {
+  Shift.all.map(shift => {
+    eye = Course(track, shift, error).storm_at(hour * 60).eye
+    Point { x: eye.x.round(), y: eye.y.round() }
+  })
+}
+
+// It goes west, north and then east. Each corner's neighbors are 400 km by 300 km apart, so the
+// storm faces (-0.8, -0.6) at the first and (0.8, -0.6) at the second.
+fn horseshoe() -> Track {
+  through([(0, 1000, 700), (24, 600, 700), (60, 600, 400), (96, 1000, 400)])
+}
+
+test "on a bent track, each waypoint is shifted across the way that the storm faces there" {
+  expect eyes_at(horseshoe(), 20, 24)
+    == [point(588, 716), point(594, 708), point(600, 700), point(606, 692), point(612, 684)]
+  expect eyes_at(horseshoe(), 20, 60)
+    == [point(570, 360), point(585, 380), point(600, 400), point(615, 420), point(630, 440)]
+  expect eyes_at(horseshoe(), 20, 96) == [320, 360, 400, 440, 480].map(y => point(1000, y))
+}
+
+test "between two corners, a track swings out in a curve" {
+  // Halfway, a cubic Bézier is off its chord by 3/8 of its two pulls, which are each 80 km west.
+  expect is_at(Course(horseshoe(), :forecast, 20).storm_at(42 * 60), 540, 550)
+}
+
+test "a tested track turns through its waypoints without a kink" {
+  course = Course(horseshoe(), Shift.all[each(0..5)], 80)
+  minute = each(24, 60) * 60
+  expect facing(course, minute - 10).dot(facing(course, minute)) > 0.999
+}
+
+fn facing(course: Course, minute: Minute) -> Point {
+  (course.storm_at(minute + 10).eye - course.storm_at(minute).eye).direction()
+}
+
+test "in every hour of each ready-made storm, the tested tracks lie their share to its sides" {
+  track = Scenario.all[each(0..Scenario.all.size)].track()
+  forecast = Course(track, :forecast, 24)
+  for (shift, km_an_hour) in [
+    (Shift.far_left, -1.0),
+    (:left, -0.5),
+    (:right, 0.5),
+    (:far_right, 1.0),
+  ] {
+    course = Course(track, shift, 24)
+    for hour in 1..96 {
+      ahead = facing(forecast, hour * 60)
+      off = course.storm_at(hour * 60).eye - forecast.storm_at(hour * 60).eye
+      rightward = ahead.x * off.y - ahead.y * off.x
+
+      // The shift is only exact at the waypoints.
+      expect (rightward / (km_an_hour * F64(hour))).is_near(1.0, 0.15)
+    }
+  }
+}
+
+test "a storm that stops is still shifted across the way that it was going" {
+  northward = through([(0, 600, 780), (48, 600, 300), (96, 600, 300)])
+  expect eyes_at(northward, 25, 96) == [500, 550, 600, 650, 700].map(x => point(x, 300))
+  eastward =
+    through([(0, 100, 700), (24, 100, 300), (48, 600, 300), (72, 600, 300), (96, 600, 300)])
+  expect eyes_at(eastward, 20, 72) == [240, 270, 300, 330, 360].map(y => point(600, y))
+  expect eyes_at(eastward, 20, 96) == [220, 260, 300, 340, 380].map(y => point(600, y))
+}
+
+test "a storm that hasn't moved yet is shifted across the way that it will first go" {
+  waiting = through([(0, 600, 700), (24, 600, 700), (48, 600, 700), (72, 600, 300), (96, 100, 300)])
+  expect eyes_at(waiting, 20, 24) == [580, 590, 600, 610, 620].map(x => point(x, 700))
+}
+
+test "on every tested track, strength and reach change evenly from one waypoint to the next" {
+  track = Track([
+    Waypoint { hour: 0, x: 1000, y: 400, strength: 100, radii: [100, 80, 60, 40] },
+    Waypoint { hour: 40, x: 600, y: 500, strength: 220, radii: [220, 140, 90, 280] },
+    Waypoint { hour: 96, x: 40, y: 100, strength: 120, radii: [90; 4] },
+  ])
+
+  // This is 1/32 of the way to the second waypoint, and halfway through a step.
+  storm = Course(track, Shift.all[each(0..5)], 40).storm_at(75)
+  Reach { north_east, south_east, south_west, north_west } = storm.reach
+  expect [storm.strength, north_east, south_east, south_west, north_west].map(n => n.round_to(4))
+    == [103.75, 103.75, 81.875, 60.9375, 47.5]
+}
+
+test "a wind that's a fraction below the limit doesn't close a place" {
+  // Gales reach 100 km, so these get 60.04 and 59.88 km/h.
+  course = Course(through([(0, 600, 400), (96, 600, 400)]), :forecast, 0)
+  expect course.winds_over([Spot { center: Point { x: 600.0, y: 499.9 } }])[0] == 60
+  expect course.winds_over([Spot { center: Point { x: 600.0, y: 500.1 } }])[0] == 59
 }
 
 test "a place 60 km off the track has gales while the eye is within 80 km of passing it" {
