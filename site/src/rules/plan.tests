@@ -1,6 +1,7 @@
 import ./geometry { Point }
 import ./samples { westward }
 import ./scenarios { Scenario }
+import ./track { Radius, Strength, Waypoint }
 
 test "a storm along y = 650 hits Orosa's wooden lines, and leaves the northern depots" {
   plan = Plan(Drill { track: westward(650), error: 0 })
@@ -58,4 +59,53 @@ fn strongest_at(plan: Plan, position: Point, from: Hour, until: Hour) -> F64 {
   }
 
   most
+}
+
+// Waypoints are on a coarse grid, so that a track often stalls, doubles back or leaps the chart.
+type Cell = Int where 0 <= it <= 4
+data Stop { column: Cell, row: Cell, hours_to_next: u8, strength: Strength, radii: [Radius; 4] }
+type Stops = List<Stop> where 2 <= it.size <= 9
+
+fn track_of(stops: Stops) -> Track {
+  var waypoints = List<Waypoint>(), hour = 0
+  for i, stop in stops {
+    left = stops.size - 1 - i
+    hour = if left == 0 { 96 } else { min(hour, 96 - 3 * left) }
+    (x, y) = (20 + 290 * stop.column, 20 + 190 * stop.row)
+    waypoints.push(Waypoint { hour, x, y, strength: stop.strength, radii: stop.radii })
+    hour += 3 + stop.hours_to_next % 40
+  }
+
+  Track(waypoints)
+}
+
+fn landmarks(place: Place) -> List<Point> {
+  match place {
+    :district(district) => [district.town] + district.line_ends()
+    :depot(depot) => [depot.position]
+    :ferry(ferry) => [ferry.from_pier, (ferry.from_pier + ferry.to_pier) / 2.0, ferry.to_pier]
+  }
+}
+
+// This is what the claims take for granted.
+test "any drill has a plan, and no minute is windier than its survey says" (
+  stops: Stops,
+  error: ForecastError,
+  limits: Limits,
+  shift: Shift,
+  place: Place,
+) {
+  set_time_limit(120s)
+  track = track_of(stops)
+  winds = Plan(Drill { track, error, limits }).survey.at(place).by_track[Int(shift)]
+  (course, points) = (Course(track, shift, error), landmarks(place))
+  for step, wind in winds {
+    expect stops.any(stop => wind <= stop.strength)
+    for minute in step * 10..=step * 10 + 10 {
+      storm = course.storm_at(minute)
+
+      // The survey drops each wind's fraction.
+      expect points.all(point => storm.wind_at(point) < F64(wind + 1) + 1e-9)
+    }
+  }
 }
