@@ -1,5 +1,6 @@
 import test_tabs { BrowserTab, css }
-import ../steps { open_westward }
+import ../rules/samples { uncertain_drill }
+import ../steps { open_drill, open_westward }
 
 with test_tabs
 
@@ -57,4 +58,15 @@ test "the swath runs from the first waypoint's ring to the last one's" {
   tab = open_westward(400)
   swath = tab.attribute(css(".swath"), "d") else ""
   expect swath.starts_with("M1180 400L") and swath.contains("ZM220 400L")
+}
+
+test "the rings, the swath and the legend follow the drill's own limits" {
+  // Winds of 70 km/h reach 80 km, and those of 45 km/h reach 115.5 km.
+  tab = open_drill(uncertain_drill())
+  tab.type("Time", "{48 * 60}")
+  tab.click("Far right")
+  expect tab.attribute(css(".crew-limit"), "d")?.starts_with("M680 590L") == true
+  expect tab.attribute(css(".ferry-limit"), "d")?.starts_with("M715.5 590L") == true
+  expect tab.attribute(css(".swath"), "d")?.contains("ZM200 530L") == true
+  expect tab.texts(css(".legend li:has(.ring)")) == ["Crews stop at 70 km/h", "Ferries at 45"]
 }

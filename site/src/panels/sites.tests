@@ -82,3 +82,11 @@ test "a line's bar is its share of the worst line's damage" {
   bars = tab.bounding_boxes(css(".bar span"))
   expect (bars[1].width / bars[0].width).is_near(2295.0 / 2405.0, 0.02)
 }
+
+test "a depot that only one track closes is listed as ruled out, and not as a site" {
+  tab = open_westward(500, error: 40)
+  expect tab.texts(css(".ruled-out b"))[0] == "Galang works"
+  expect tab.texts(css(".ruled-out small"))[0] == "Up to 73 km/h, closed on 1 of 5 tracks"
+  expect not tab.texts(css(".site b")).has("Galang works")
+  expect tab.count(css(".site")) + tab.count(css(".ruled-out li")) == 8
+}

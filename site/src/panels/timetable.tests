@@ -1,6 +1,6 @@
 import test_tabs { BrowserTab, css }
 import ../rules/plan { Drill }
-import ../rules/samples { westward }
+import ../rules/samples { uncertain_drill, westward }
 import ../steps { open_drill, open_westward }
 
 with test_tabs
@@ -64,4 +64,23 @@ test "a bar shows the closure on any track, and on the forecast track within it"
   shifted.click("Depots")
   expect shifted.count(css(`tr:has([data-name="Galang works"]) .any-track`)) == 1
   expect shifted.count(css(`tr:has([data-name="Galang works"]) .forecast`)) == 0
+}
+
+test "places sort by when they close or reopen on any track" {
+  tab = open_drill(uncertain_drill())
+  tab.click("Closing times")
+  tab.click("Districts")
+  expect tab.texts(css("td .place"))[..6] == ["Pandi", "Osha", "Nuvo", "Iloa", "Mirra", "Quilo"]
+  tab.click("Reopens")
+  expect tab.texts(css("td .place"))[..6] == ["Pandi", "Iloa", "Osha", "Nuvo", "Mirra", "Quilo"]
+}
+
+test "a district that only a shifted track closes is marked closed, here and on the chart" {
+  // The forecast track passes 125 km from Iloa's lines, and the far right one 73 km, on Tuesday.
+  tab = open_drill(uncertain_drill())
+  tab.type("Time", "{43 * 60}")
+  tab.click("Closing times")
+  expect tab.texts(css(".place.is-closed")) == ["Osha", "Iloa–Nuvo ferry", "Nuvo", "Iloa"]
+  expect tab.texts(css(".label.is-closed .name")) == ["Iloa", "Nuvo", "Osha"]
+  expect tab.count(css(".district.is-closed[data-place=iloa]")) == 1
 }

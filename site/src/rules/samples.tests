@@ -3,7 +3,8 @@ import ./clock { step_count, step_minutes }
 import ./closure { Winds }
 import ./exposure { Exposure }
 import ./islands { Place }
-import ./survey { Survey }
+import ./plan { Drill }
+import ./survey { Limits, Survey }
 import ./track { Track, Waypoint }
 
 // A light breeze, but for a blow of this strength from one minute until another.
@@ -17,6 +18,11 @@ pub fn westward(y: Int) -> Track {
     Waypoint { hour: 0, x: 1080, y, strength: 220, radii: [100; 4] },
     Waypoint { hour: 96, x: 120, y, strength: 220, radii: [100; 4] },
   ])
+}
+
+// Its five tracks differ, and neither limit is the default, so a mix-up of those changes its times.
+pub fn uncertain_drill() -> Drill {
+  Drill { track: westward(650), error: 30, limits: Limits { crews: 70, ferries: 45 } }
 }
 
 // A survey in which each of these places has 100 km/h from hour 1 until the hour that's given.

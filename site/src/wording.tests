@@ -1,0 +1,29 @@
+import ./rules/damage { hardest_hit }
+import ./rules/islands { Place }
+import ./rules/samples { closed_until }
+import ./rules/staging { rank_sites }
+
+fn best_site(closures: [(Place, Int)]) -> Site {
+  survey = closed_until(closures)
+  rank_sites(hardest_hit(survey), survey)[0]
+}
+
+test "one damaged line is reached after a wait for its ferry" {
+  site = best_site([(:district(:lomi), 10), (:ferry(:hinala_lomi), 14), (:ferry(:lomi_pandi), 14)])
+  expect prospects(site) == "Crews reach the one damaged line by Mon 18:00."
+  expect average_text(site) == "Mon 18:00"
+  expect site.journeys[0].map(itinerary) == some([
+    ("Mon 10:00", "Drive to Galang, 1 h"),
+    ("Mon 11:00", "Drive to Hinala, 2 h"),
+    ("Mon 14:00", "Ferry to Lomi, 4 h, after waiting 1 h"),
+  ])
+}
+
+test "no time is promised for a line whose ferries never reopen" {
+  site = best_site([(:district(:lomi), 10), (:ferry(:hinala_lomi), 96), (:ferry(:lomi_pandi), 96)])
+  expect prospects(site)
+    == "No site can reach a damaged line before the forecast ends, so this is simply the calmest."
+  expect average_text(site) == "No way through"
+}
+
+expect average_text(best_site([])) == ""
