@@ -70,7 +70,11 @@ pub fn nudge(handle: Handle, event: KeyEvent, step: Point) {
 // A slider's change is shown as it moves, and kept when it's let go. It's ignored while another
 // finger holds a handle.
 pub fn slide(change: fn(edit Drill)) {
-  if @held is none { session.preview(change) }
+  if @held is not none { return }
+
+  // A handle that vanishes while it's held is never let go, and would take this draft for its own.
+  @grip = none
+  session.preview(change)
 }
 
 pub fn slide_waypoint(change: fn(edit Track, Size)) {

@@ -102,3 +102,45 @@ test "one finger drags a waypoint, and doesn't scroll the page" {
   tab.finger_up()
   expect positions(tab)[0] == (1080, 200)
 }
+
+test "the arrow keys move a waypoint down, and a diamond in and out" {
+  tab = open_westward(400)
+  tab.press_in("Waypoint A", "down")
+  tab.press_in("Reach to the north-west", "up")
+  tab.press_in("Reach to the south-east", "shift+left")
+  expect positions(tab)[0] == (1080, 410)
+  expect saved_drill(tab).track.waypoints[0].radii == [100, 65, 100, 105]
+}
+
+test "the plan follows a drag before it's let go, and an arrow key doesn't save it" {
+  tab = open_westward(650)
+  galang_works = css(".depot[data-place=galang_works] text")
+  pull(tab, (600, 650), (668, 355))
+  expect tab.texts(galang_works) == ["×"]
+  tab.press_in("Waypoint A", "up")
+  tab.press("escape")
+  tab.pointer_up()
+  expect tab.texts(galang_works) == ["1"] and saved_drill(tab).track == westward(650)
+}
+
+test "another tab's change ends a drag here, and isn't overwritten by it" {
+  tab = open_westward(400)
+  other = open_tab("/")
+  pull(tab, (1080, 400), (1000, 300))
+  other.press_in("Waypoint B", "up")
+  tab.point_at(css("#chart"), 1000.0, 200.0)
+  tab.pointer_up()
+  expect positions(tab) == [(1080, 400), (120, 390)]
+}
+
+test "the sliders still work after an undo has taken away the handle that was held" {
+  tab = open_westward(400)
+  tab.click("Storm and limits")
+  drag_on_chart(tab, (600, 400), (600, 560))
+  pull(tab, (120, 400), (120, 200))
+  for _ in 0..2 { tab.press("ctrl+z") }
+  tab.pointer_up()
+  expect positions(tab) == [(1080, 400), (120, 400)]
+  tab.type("Ferries", "90")
+  expect saved_drill(tab).limits.ferries == 90
+}
