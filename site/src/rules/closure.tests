@@ -19,3 +19,8 @@ test "a place stays closed through a lull" {
   winds[50 * steps_per_hour] = 80
   expect closure_of(winds, 60) == Closure { closes: 1, reopens: 51 }
 }
+
+test "only wind in the forecast's last hour leaves a closure open-ended" {
+  expect closure_of(blow(80, 0, 95 * 60), 60)?.is_open_ended() == false
+  expect closure_of(blow(80, 0, 95 * 60 + 10), 60)?.is_open_ended() == true
+}

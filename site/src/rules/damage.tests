@@ -18,3 +18,16 @@ test "the three wooden lines with the longest blows are hit hardest" {
 }
 
 expect hardest_hit(closed_until([])).is_empty()
+
+test "damage on any one of five tracks counts, from the first step to the last" {
+  var by_track = List.filled(5, blow(10, 0, 0))
+  by_track[each(0..5)] = blow(141, 0, 96 * 60)
+  survey = Survey.of(_ => Exposure(by_track, 60))
+  expect [District.faro, :hinala, :galang].map(district => damage(district, survey))
+    == [61 * 576, 31 * 576, 576]
+}
+
+test "when every wooden line ties, three different ones are chosen" {
+  survey = Survey.of(_ => Exposure([blow(81, 0, 10)], 60))
+  expect hardest_hit(survey).map(target => target.district) == [:aluna, :dalisa, :emba]
+}

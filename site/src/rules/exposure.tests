@@ -18,3 +18,7 @@ test "a place that no track closes is clear from the start" {
   exposure = Exposure([blow(59, 0, 5760)], 60)
   expect exposure.stays_open() and exposure.clear_from() == 0 and not exposure.is_closed_at(0)
 }
+
+test "a track that only just reaches the limit counts as closing a place" {
+  expect Exposure([blow(60, 0, 10), blow(59, 0, 10)], 60).closing_track_count() == 1
+}

@@ -40,6 +40,10 @@ pub fn Waypoint.storm(self) -> Storm {
 // However it's edited, a track spans the whole forecast and never goes back in time.
 pub type Track { pub readonly waypoints: List<Waypoint> }
   claim is_in_order(@waypoints)
+  // This is said apart from is_in_order, so that loosening that can't let a broken track in.
+  claim @waypoints.first()?.hour == 0
+    and @waypoints.last()?.hour == forecast_hours
+    and (every i in 1..@waypoints.size { @waypoints[i - 1].hour < @waypoints[i].hour })
 
 pub Track is Json
 

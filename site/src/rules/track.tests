@@ -51,3 +51,17 @@ test "a waypoint's storm has gales out to each quadrant's own radius" (quadrant:
   edge = waypoint.eye() + quadrant.axis() * F64(waypoint.radius(quadrant))
   expect waypoint.storm().wind_at(edge).is_near(60.0, 1e-6)
 }
+
+test "a saved track has to span the forecast, with three hours between waypoints" {
+  saved = json.encode(three_points())
+  for (hour, changed, is_read) in [(0, 1, false), (96, 95, false), (40, 2, false), (40, 3, true)] {
+    text = saved.replace("\"hour\":{hour},", "\"hour\":{changed},")
+    expect (json.try_decode<Track>(text) is not none) == is_read
+  }
+}
+
+test "a track holds nine waypoints, which is as many as the page has letters for" {
+  var track = three_points()
+  for index in [1, 0, 3, 2, 1, 0] { track.add_after(index, 600, 400) }
+  expect track.waypoints.size == 9 and not track.can_add_after(0)
+}
