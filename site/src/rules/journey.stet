@@ -144,17 +144,21 @@ type Best = Map<Place, Journey>
 
 pub fn fastest(network: [Link], survey: Survey, start: Place, ready: Hour, end: Place) -> Journey? {
   claim is_fastest(result, network, survey, start, ready, end)
+  claim terminates
 
   var best = Best(), is_settled = false
   best[start] = Journey { start, ready, legs: [] }
   while not is_settled {
+    decreases room_to_improve(best, network) + if is_settled { 0 } else { 1 }
     invariant is_sound(best, network, survey, start, ready)
     invariant if is_settled {
       every link in network { has_no_shortcut(best, link, survey) }
     }
 
+    spec room = room_to_improve(best, network)
     is_settled = true
     for at, link in network {
+      invariant room_to_improve(best, network) + (if is_settled { 0 } else { 1 }) <= room
       invariant is_sound(best, network, survey, start, ready)
       invariant if is_settled {
         every tried in network[..at] { has_no_shortcut(best, tried, survey) }
@@ -164,7 +168,9 @@ pub fn fastest(network: [Link], survey: Survey, start: Place, ready: Hour, end: 
       departs = max(so_far.arrives(), opens(link, survey))
       arrives = Hour.of(departs + link.hours) else continue
       if is_reached_by(best, link.to, arrives) { continue }
+      spec before = best
       best[link.to] = so_far.then(Leg { link, departs, arrives })
+      proof uses_up_room(before, best, network, at)
       is_settled = false
     }
   }
@@ -207,4 +213,30 @@ proof fn keeps_up_with(other: Journey, count: Size, best: Best, network: [Link],
   claim is_reached_by(best, other.place_after(count), other.hour_after(count))
 
   if count > 0 { keeps_up_with(other, count - 1, best, network, survey) }
+}
+
+// A place that hasn't been reached counts as reached just after the forecast ends.
+spec fn best_arrival(best: Best, place: Place) -> Int {
+  if best.get(place) is some(journey) { journey.arrives() } else { forecast_hours + 1 }
+}
+
+// Every shortcut lowers this, so the search can't find them forever.
+spec fn room_to_improve(best: Best, network: [Link]) -> Int {
+  claim result >= 0
+
+  network.sum(link => best_arrival(best, link.to))
+}
+
+proof fn uses_up_room(before: Best, after: Best, network: [Link], at: Int) {
+  require every link in network {
+    best_arrival(after, link.to) <= best_arrival(before, link.to)
+  }
+
+  claim room_to_improve(after, network) <= room_to_improve(before, network)
+  claim if 0 <= at < network.size
+      and best_arrival(after, network[at].to) < best_arrival(before, network[at].to) {
+    room_to_improve(after, network) < room_to_improve(before, network)
+  }
+
+  if network.size > 0 { uses_up_room(before, after, network[..network.size - 1], at) }
 }
