@@ -40,10 +40,6 @@ pub fn Waypoint.storm(self) -> Storm {
 // However it's edited, a track spans the whole forecast and never goes back in time.
 pub type Track { pub readonly waypoints: List<Waypoint> }
   claim is_in_order(@waypoints)
-  // This is said apart from is_in_order, so that loosening that can't let a broken track in.
-  claim @waypoints.first()?.hour == 0
-    and @waypoints.last()?.hour == forecast_hours
-    and (every i in 1..@waypoints.size { @waypoints[i - 1].hour < @waypoints[i].hour })
 
 pub Track is Json
 
@@ -54,6 +50,13 @@ fn is_in_order(waypoints: [Waypoint]) -> Bool {
     and (every i in 1..waypoints.size {
       waypoints[i - 1].hour + least_hours_apart <= waypoints[i].hour
     })
+}
+
+// This is said apart from is_in_order, so that loosening that can't let a broken track in.
+pub proof fn spans_the_forecast(track: Track) {
+  spec waypoints = track.waypoints
+  claim waypoints.first()?.hour == 0 and waypoints.last()?.hour == forecast_hours
+  claim every i in 1..waypoints.size { waypoints[i - 1].hour < waypoints[i].hour }
 }
 
 pub fn Track.new(take waypoints: List<Waypoint>) -> Track {
