@@ -32,3 +32,15 @@ test "the playhead is over the hour that the clock shows" {
   tab.type("Time", "{72 * 60}")
   expect tab.attribute(css(".playhead"), "style")?.contains("left: 75%") == true
 }
+
+test "an interrupted touch on a timing handle changes nothing" {
+  tab = open_westward(400)
+  drag_on_chart(tab, (600, 400), (600, 420))
+  plot = tab.bounding_box(css("#timeline"))
+  tab.finger_down(css("#timeline"), plot.width / 2.0, plot.height / 3.0)
+  tab.finger_move(css("#timeline"), plot.width / 4.0, plot.height / 3.0)
+  expect tab.texts(css(".waypoint .caption"))[1] == "Tue 00:00"
+  tab.cancel_touch()
+  expect tab.texts(css(".waypoint .caption"))[1] == "Wed 00:00"
+  expect saved_drill(tab).track.waypoints[1].hour == 48
+}

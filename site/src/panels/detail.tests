@@ -36,3 +36,13 @@ test "a district or a ferry can be clicked through the storm" {
     expect tab.texts(css(".detail h2")) == [name]
   }
 }
+
+test "a place's plot shades its closure on any track, and picks out the shown track's wind" {
+  // Only the far right track closes Galang works. Its peak is drawn 1 / 1.15 of the way up.
+  tab = open_westward(500, error: 40)
+  tab.click(css(".depot[data-place=galang_works]"))
+  expect tab.attribute(css(".detail .closed"), "x") == "{35 * 6}"
+  expect tab.attribute(css(".detail .wind.shown"), "d")?.contains(" 19.6L") == false
+  tab.click("Far right")
+  expect tab.attribute(css(".detail .wind.shown"), "d")?.contains(" 19.6L") == true
+}

@@ -38,6 +38,8 @@ test "more forecast error rules a site out, and a higher limit lets it back in" 
   expect tab.texts(css(".depot[data-place=galang_works] text")) != ["×"]
   tab.type("Ferries", "40")
   expect saved_drill(tab).limits == Limits { crews: 75, ferries: 40 }
+  expect tab.texts(css(".reading"))[6..] == ["40 km a day", "75 km/h", "40 km/h"]
+  expect tab.has_text(css(".panel"), "By Wednesday, the tested tracks stray up to 80 km")
   tab.click("Undo")
   expect tab.value("Ferries") == "50" and tab.value("Crews and depots") == "75"
 }

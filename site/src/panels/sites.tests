@@ -1,6 +1,6 @@
 // The times here were worked out apart from the page, from exact distances to each line and route.
 import test_tabs { css }
-import ../rules/plan { Drill }
+import ../rules/plan { Drill, Plan }
 import ../rules/samples { westward }
 import ../rules/scenarios { Scenario }
 import ../rules/survey { Limits }
@@ -11,6 +11,7 @@ with test_tabs
 test "a storm along Orosa is best met from Galang, though Quilo reopens too late to reach" {
   tab = open_westward(650)
   expect tab.texts(css(".verdict h2")) == ["Stage crews at Galang works"]
+  expect tab.count(css(".verdict.is-open")) == 1 and tab.count(css(".verdict.is-closed")) == 0
   expect tab.texts(css(".verdict p")) == [
     "It stays below 60 km/h on all 5 tested tracks. Crews reach 2 of the 3 hardest-hit lines by Thu 05:00.",
   ]
@@ -31,6 +32,7 @@ test "a storm along Orosa is best met from Galang, though Quilo reopens too late
 
 test "the chart numbers the depots as the list does, and crosses out the rest" {
   tab = open_westward(650)
+  expect tab.texts(css(".rank")) == ["1", "2", "3", "4", "5"]
   expect tab.texts(css(".depot text")) == ["5", "3", "2", "1", "4", "×", "×", "×"]
   expect tab.attribute(css(".depot.best"), "data-place") == "galang_works"
 }
@@ -63,6 +65,7 @@ test "another site's journeys can be shown, until it's ruled out" {
 test "when no depot is safe, none is recommended" {
   tab = open_drill(Drill { track: Scenario.giant.track(), error: 80, limits: Limits { crews: 40 } })
   expect tab.texts(css(".verdict h2")) == ["No staging site is safe"]
+  expect tab.count(css(".verdict.is-closed")) == 1 and tab.count(css(".verdict.is-open")) == 0
   expect tab.count(css(".site")) == 0 and tab.count(css(".ruled-out li")) == 8
   expect tab.count(css(".depot.best")) == 0
 }
@@ -89,4 +92,22 @@ test "a depot that only one track closes is listed as ruled out, and not as a si
   expect tab.texts(css(".ruled-out small"))[0] == "Up to 73 km/h, closed on 1 of 5 tracks"
   expect not tab.texts(css(".site b")).has("Galang works")
   expect tab.count(css(".site")) + tab.count(css(".ruled-out li")) == 8
+}
+
+test "each hardest-hit line is given its own peak and poles" {
+  survey = Plan(Drill { track: westward(300), error: 0 }).survey
+  expect open_westward(300).texts(css(".targets small")) == [
+    "220 km/h on concrete poles rated 110",
+    "{survey.at(:district(:dalisa)).peak()} km/h on wooden poles rated 80",
+    "{survey.at(:district(:faro)).peak()} km/h on wooden poles rated 80",
+  ]
+}
+
+test "choosing the recommended site goes back to following the recommendation" {
+  tab = open_westward(650)
+  tab.click("Emba wharf")
+  tab.click("Galang works")
+  tab.type("Storm", "Turning north")
+  expect tab.texts(css(".site b"))[1..].has("Galang works")
+  expect tab.count(css(".shown.best")) == 1
 }
