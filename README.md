@@ -37,6 +37,9 @@ The brief leaves the rest open, and this is what was decided.
 - Five tracks are tested: the forecast, and two to each side that stray further each day. There's one
   timetable for them all, so a place closes for the earliest and reopens after the latest. It stays
   closed through a lull, and through the eye.
+- Each waypoint is shifted across the way that the storm faces there, and the tested tracks curve
+  through those points. So where a track doubles back, they can cross it between two waypoints. A storm
+  that stands still faces the way that it last went, or else the way that it will first go, or else west.
 - A wind that's just at the limit closes a place. Depots share the crews' limit, and ferries have
   their own.
 - A district is too windy if any of its lines is, and a ferry if any of its route is. The wind is
@@ -52,31 +55,52 @@ The brief leaves the rest open, and this is what was decided.
 
 ## What's proved
 
-These hold for every drill, given the winds that the model works out for each 10 minutes. The claims
-are in site/src/rules.
+These hold for the plan of every drill. They start from the wind that the model gives each place, on
+each tested track, in each 10 minutes, and they stop at the plan that the page is handed. Most are
+claims of `Plan` in site/src/rules/plan.stet.
 
-- A closure covers every 10 minutes in which any tested track reaches the limit, and its first and
-  last hours each have such a wind (closure.stet, exposure.stet).
-- Every ranked site stays below the crews' limit on all five tracks, for the whole forecast
-  (plan.stet). Every depot that does so is ranked, and the list is in order of the sites' standing
-  (staging.stet).
-- On every leg of every journey, the ferry and both ends are below their limits on all five tracks
-  (plan.stet).
-- The journey that the search finds is unbroken, and no journey that keeps those rules arrives
-  sooner. If there's such a journey, it finds one (journey.stet).
-- No line is left out of the hardest-hit while one with less damage is in (damage.stet).
-- However a track is edited, its waypoints stay in order of time and span the forecast (track.stet).
+- **Closing times.** Every district, ferry and depot is judged by the drill's own track, forecast
+  error and limit for that kind of place. It's below that limit on all five tracks until it closes and
+  from when it reopens, and reaches it in both the first and the last hour that it's closed.
+- **Sites.** A depot is ranked if, and only if, it stays below the crews' limit on all five tracks for
+  the whole forecast. Each is ranked once, in the order given above. If any is ranked, one is
+  recommended, and no other is better.
+- **Ferries.** Every leg that ends on another island is on a ferry that joins its two ends, and
+  leaves once any closure of that ferry is over. On every leg, the ferry and both ends are below their
+  limits on all five tracks.
+- **Journeys.** For each hardest-hit line, a site has an unbroken journey from its depot that sets out
+  once the line's worst wind has passed. No journey over the network's links that keeps the rules
+  arrives sooner, and a line is only out of reach if there's no such journey. The search always ends
+  (journey.stet), and a site's average arrival is that of the lines it reaches (staging.stet).
+- **Hardest-hit lines.** Each is damaged and listed once, worst first. A damaged line is only left out
+  if the list is full of ones that are at least as bad.
+- **A place's status** is "closed" from its closing time to its reopening time, and at no other. It's
+  never "reopened" with more of the limit's wind to come (site/src/status.stet).
+- **A district's lines** run to each of its piers and depots (islands.stet).
+- **A track,** however it's edited, keeps its waypoints in order of time and spans the forecast
+  (track.stet).
+
+The proofs are about calls that return. They don't show that the code never panics, or that anything
+but the search ends.
 
 ## What's only tested
 
-- The wind model, the shifted tracks, and that the wind for each 10 minutes is never below the real
-  one. Those use floats, and are checked against answers worked out by hand, and against the wind
-  read minute by minute.
-- The islands' data, including that every crossing is marked as a ferry.
-- How damage, a crew's starting hour and a site's standing are worked out, and that the search is
-  asked for the right journeys.
-- All that the page draws and says, and its dragging, keys, undo and saving. The proofs don't show
-  that the code never panics or always ends.
+- The wind model, and the curves and sideways shifts of straight, bent and stalled tracks. Those use
+  floats, and are checked against answers worked out by hand.
+- That the wind for each 10 minutes is never below the real one, but for a dropped fraction. That's
+  checked minute by minute, on generated drills.
+- That the wind is watched along the whole of every line and ferry route, that the network's links are
+  just the roads, ferries and depots in the tables, and that those tables match the islands as drawn.
+- How a line's damage is added up, and that the list of the hardest-hit holds three.
+- What each edit does to a waypoint.
+- All that the page draws and says, and its dragging, keys, undo and saving. For one drill whose five
+  tracks differ, the whole briefing is compared with site/src/golden/briefing.txt, and the timetable
+  and the chart have to give the same closing times.
+
+## What's checked as it runs
+
+A saved drill is checked when it's read. If its track is out of order or a number is out of range, the
+page opens on the first storm.
 
 ## The code
 
