@@ -31,6 +31,19 @@ test "nothing is recommended when every depot gets the limit's wind" {
   expect Plan(drill).recommended() is none
 }
 
+test "a depot isn't ranked if a storm that turns back would hit it by straying to one side" {
+  var track = Scenario.recurving.track()
+  track.move_to(4, 930, 610)
+  plan = Plan(Drill { track, error: 25 })
+
+  // By Wed 04:00, the storm may be 54 km to the left of its forecast.
+  var storm = plan.course(:forecast).storm_at(52 * 60)
+  ahead = (plan.course(:forecast).storm_at(52 * 60 + 10).eye - storm.eye).direction()
+  storm.eye = storm.eye - ahead.turned_right() * 54.0
+  expect storm.wind_at(Depot.corvo_airfield.position) > 90.0
+  expect not plan.sites.any(site => site.depot == :corvo_airfield)
+}
+
 // The claims speak of each step's ceiling. This reads the wind itself, minute by minute.
 test "no ranked site or sailing meets the limit's wind on any tested track" {
   for scenario in Scenario.all {
