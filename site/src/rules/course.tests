@@ -1,7 +1,8 @@
 import ./clock { Hour }
 import ./closure { Closure, closure_of }
 import ./geometry { point }
-import ./samples { westward }
+import ./plan { ForecastError }
+import ./samples { Stops, track_of, westward }
 import ./scenarios { Scenario }
 import ./wind { Reach }
 
@@ -94,6 +95,37 @@ test "in every hour of each ready-made storm, the tested tracks lie their share 
       expect (rightward / (km_an_hour * F64(hour))).is_near(1.0, 0.15)
     }
   }
+}
+
+test "on any track, each tested track is always its share of the error off, and to its own side" (
+  stops: Stops,
+  error: ForecastError,
+) {
+  track = track_of(stops)
+  forecast = Course(track, :forecast, error)
+  for (shift, share) in [(Shift.far_left, -1.0), (:left, -0.5), (:right, 0.5), (:far_right, 1.0)] {
+    course = Course(track, shift, error)
+    var steady_minutes = 0
+    for minute in 10..96 * 60 by 10 {
+      wanted = share * F64(error) * F64(minute) / (24.0 * 60.0)
+      off = course.storm_at(minute).eye - forecast.storm_at(minute).eye
+      expect off.length().is_near(wanted.abs(), 0.5)
+
+      // Just after a stop or a sharp turn, it's not plain which way is sideways.
+      steady_minutes = if is_steady(forecast, minute) { steady_minutes + 10 } else { 0 }
+      if steady_minutes < 4 * 60 { continue }
+      ahead = facing(forecast, minute)
+      expect (ahead.x * off.y - ahead.y * off.x).is_near(wanted, 0.5)
+    }
+  }
+}
+
+// The storm moves in the steps before and after this minute, and turns by under two degrees.
+fn is_steady(course: Course, minute: Minute) -> Bool {
+  here = course.storm_at(minute).eye
+  course.storm_at(minute - 10).eye != here
+    and course.storm_at(minute + 10).eye != here
+    and facing(course, minute - 10).dot(facing(course, minute)) > 0.9995
 }
 
 test "a storm that stops is still shifted across the way that it was going" {

@@ -1,7 +1,6 @@
 import ./geometry { Point }
-import ./samples { westward }
+import ./samples { Stops, track_of, westward }
 import ./scenarios { Scenario }
-import ./track { Radius, Strength, Waypoint }
 
 test "a storm along y = 650 hits Orosa's wooden lines, and leaves the northern depots" {
   plan = Plan(Drill { track: westward(650), error: 0 })
@@ -72,24 +71,6 @@ fn strongest_at(plan: Plan, position: Point, from: Hour, until: Hour) -> F64 {
   }
 
   most
-}
-
-// Waypoints are on a coarse grid, so that a track often stalls, doubles back or leaps the chart.
-type Cell = Int where 0 <= it <= 4
-data Stop { column: Cell, row: Cell, hours_to_next: u8, strength: Strength, radii: [Radius; 4] }
-type Stops = List<Stop> where 2 <= it.size <= 9
-
-fn track_of(stops: Stops) -> Track {
-  var waypoints = List<Waypoint>(), hour = 0
-  for i, stop in stops {
-    left = stops.size - 1 - i
-    hour = if left == 0 { 96 } else { min(hour, 96 - 3 * left) }
-    (x, y) = (20 + 290 * stop.column, 20 + 190 * stop.row)
-    waypoints.push(Waypoint { hour, x, y, strength: stop.strength, radii: stop.radii })
-    hour += 3 + stop.hours_to_next % 40
-  }
-
-  Track(waypoints)
 }
 
 fn landmarks(place: Place) -> List<Point> {

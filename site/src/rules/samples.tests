@@ -5,7 +5,7 @@ import ./exposure { Exposure }
 import ./islands { Place }
 import ./plan { Drill }
 import ./survey { Limits, Survey }
-import ./track { Track, Waypoint }
+import ./track { Radius, Strength, Track, Waypoint }
 
 // A light breeze, but for a blow of this strength from one minute until another.
 pub fn blow(wind: Int, from: Int, until: Int) -> Winds {
@@ -18,6 +18,24 @@ pub fn westward(y: Int) -> Track {
     Waypoint { hour: 0, x: 1080, y, strength: 220, radii: [100; 4] },
     Waypoint { hour: 96, x: 120, y, strength: 220, radii: [100; 4] },
   ])
+}
+
+// Waypoints are on a coarse grid, so that a track often stalls, doubles back or leaps the chart.
+pub type Cell = Int where 0 <= it <= 4
+pub data Stop { column: Cell, row: Cell, hours_to_next: u8, strength: Strength, radii: [Radius; 4] }
+pub type Stops = List<Stop> where 2 <= it.size <= 9
+
+pub fn track_of(stops: Stops) -> Track {
+  var waypoints = List<Waypoint>(), hour = 0
+  for i, stop in stops {
+    left = stops.size - 1 - i
+    hour = if left == 0 { 96 } else { min(hour, 96 - 3 * left) }
+    (x, y) = (20 + 290 * stop.column, 20 + 190 * stop.row)
+    waypoints.push(Waypoint { hour, x, y, strength: stop.strength, radii: stop.radii })
+    hour += 3 + stop.hours_to_next % 40
+  }
+
+  Track(waypoints)
 }
 
 // Its five tracks differ, and neither limit is the default, so a mix-up of those changes its times.
