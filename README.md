@@ -37,8 +37,8 @@ The brief leaves the rest open, and this is what was decided.
 - Five tracks are tested: the forecast, and two to each side that stray further each day. There's one
   timetable for them all, so a place closes for the earliest and reopens after the latest. It stays
   closed through a lull, and through the eye.
-- Each waypoint is shifted across the way that the storm faces there, and the tested tracks curve
-  through those points. So where a track doubles back, they can cross it between two waypoints. A storm
+- At every moment, the shift is across the way that the storm faces. Where it turns faster than 60° an
+  hour, the tested tracks swing round at that rate, and so take up to three hours to catch up. A storm
   that stands still faces the way that it last went, or else the way that it will first go, or else west.
 - A wind that's just at the limit closes a place. Depots share the crews' limit, and ferries have
   their own.
@@ -86,7 +86,8 @@ but the search ends.
 ## What's only tested
 
 - The wind model, and the curves and sideways shifts of straight, bent and stalled tracks. Those use
-  floats, and are checked against answers worked out by hand.
+  floats, and are checked against answers worked out by hand. The shift is also measured in each 10
+  minutes of generated tracks.
 - That the wind for each 10 minutes is never below the real one, but for a dropped fraction. That's
   checked minute by minute, on generated drills.
 - That the wind is watched along the whole of every line and ferry route, that the network's links are

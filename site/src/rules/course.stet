@@ -1,7 +1,7 @@
 // Sweeps the storm along a smooth curve through a track's waypoints, or along one to its side.
-import ./clock { Minute, step_count, step_minutes }
+import ./clock { Minute, step_count, step_minutes, steps_per_hour }
 import ./closure { Winds }
-import ./geometry { Point, Spot }
+import ./geometry { Point, Spot, west }
 import ./track { Track, Waypoint }
 import ./wind { Storm, Stride }
 
@@ -19,8 +19,9 @@ pub type Course { pub readonly storms: List<Storm>, strides: List<Stride> }
 
 // A forecast gets worse the further ahead it looks, so the shift grows by `error` km each day.
 pub fn Course.new(track: Track, shift: Shift, error: Int) -> Course {
-  waypoints = shifted(track.waypoints, F64(error) * shift.share)
-  storms = List.filled_by(step_count + 1, step => along(waypoints, step * step_minutes))
+  knots = knots_of(track.waypoints)
+  forecast = List.filled_by(step_count + 1, step => along(knots, step * step_minutes))
+  storms = shifted(forecast, F64(error) * shift.share)
   strides = List.filled_by(step_count, step => Stride(storms[step], storms[step + 1]))
   Course { storms, strides }
 }
@@ -36,46 +37,60 @@ pub fn Course.winds_over(self, spots: [Spot]) -> Winds {
   @strides.map(stride => stride.ceiling(spots).floor().to_int_clamped())
 }
 
+// The storm at one step of the forecast, and the way that it's going, unless it's standing still.
+data Sighting { storm: Storm, heading: Point? }
+
+// At a sharp turn, the tested tracks swing round by this many radians a step, and don't jump.
+const widest_swing = (10.0).to_radians()
+
+// Moves the storm to the right of the way that it faces. One that stands still faces the way that
+// it last went, or else the way that it will first go.
+fn shifted(forecast: [Sighting], km_a_day: F64) -> List<Storm> {
+  var facing = forecast.filter_map(sighting => sighting.heading).first() else west
+  var storms = List<Storm>()
+  for step, sighting in forecast {
+    if sighting.heading is some(heading) { facing = facing.turned_toward(heading, widest_swing) }
+    km = km_a_day * F64(step) / F64(24 * steps_per_hour)
+    storms.push(Storm { ..sighting.storm, eye: sighting.storm.eye + facing.turned_right() * km })
+  }
+
+  storms
+}
+
 data Knot { minute: Minute, storm: Storm, heading: Point }
 
-fn shifted(waypoints: [Waypoint], km_a_day: F64) -> List<Knot> {
-  eyes = waypoints.map(waypoint => waypoint.eye())
-  moved = List.filled_by(
-    eyes.size,
-    i => eyes[i] + heading(eyes, i).turned_right() * (km_a_day * F64(waypoints[i].hour) / 24.0),
-  )
-
-  List.filled_by(eyes.size, i => Knot {
-    minute: waypoints[i].hour * 60,
-    storm: Storm { ..waypoints[i].storm(), eye: moved[i] },
-    heading: heading(moved, i),
+// The curve passes each waypoint in the direction from the one before it to the one after.
+fn knots_of(waypoints: [Waypoint]) -> List<Knot> {
+  List.filled_by(waypoints.size, i => {
+    (before, after) = (waypoints[max(i - 1, 0)], waypoints[min(i + 1, waypoints.size - 1)])
+    Knot {
+      minute: waypoints[i].hour * 60,
+      storm: waypoints[i].storm(),
+      heading: (after.eye() - before.eye()).direction(),
+    }
   })
 }
 
-// A storm that stands still faces the way that it last went, or else the way that it will first go.
-fn heading(eyes: [Point], index: Int) -> Point {
-  (before, here, after) =
-    (eyes[max(index - 1, 0)], eyes[index], eyes[min(index + 1, eyes.size - 1)])
-  if before != here or after != here { return (after - before).direction() }
-  if eyes[..index].last_where(eye => eye != here) is some(last) { return (here - last).direction() }
-  next = eyes.first_where(eye => eye != here) else here
-  (next - here).direction()
-}
-
-fn along(knots: [Knot], minute: Minute) -> Storm {
-  next = knots.find_where(knot => knot.minute > minute) else knots.size - 1
-  (from, to) = (knots[next - 1], knots[next])
+fn along(knots: [Knot], minute: Minute) -> Sighting {
+  stretch =
+    knots[1..].find_where(knot => knot.minute >= minute) else panic("a track spans the forecast")
+  (from, to) = (knots[stretch], knots[stretch + 1])
   share = F64(minute - from.minute) / F64(to.minute - from.minute)
-  Storm { ..from.storm.toward(to.storm, share), eye: bend(from, to, share) }
+  (behind, ahead) = tangent(from, to, share)
+  Sighting {
+    storm: Storm { ..from.storm.toward(to.storm, share), eye: behind.toward(ahead, share) },
+    heading: if behind == ahead { none } else { (ahead - behind).direction() },
+  }
 }
 
-// A Bézier curve that leaves one knot along its heading, and arrives along the next one's.
-fn bend(from: Knot, to: Knot, share: F64) -> Point {
+// A Bézier curve leaves one knot along its heading, and arrives along the next one's. Some share of
+// the way along, it touches the line between these two points, at the same share of that line.
+fn tangent(from: Knot, to: Knot, share: F64) -> (Point, Point) {
   (start, end) = (from.storm.eye, to.storm.eye)
   pull = (end - start).length() / 3.0
   (leaving, arriving) = (start + from.heading * pull, end - to.heading * pull)
   middle = leaving.toward(arriving, share)
-  early = start.toward(leaving, share).toward(middle, share)
-  late = middle.toward(arriving.toward(end, share), share)
-  early.toward(late, share)
+  behind = start.toward(leaving, share).toward(middle, share)
+  ahead = middle.toward(arriving.toward(end, share), share)
+  (behind, ahead)
 }

@@ -66,10 +66,27 @@ test "between two corners, a track swings out in a curve" {
   expect is_at(Course(horseshoe(), :forecast, 20).storm_at(42 * 60), 540, 550)
 }
 
-test "a tested track turns through its waypoints without a kink" {
-  course = Course(horseshoe(), Shift.all[each(0..5)], 80)
+test "the forecast track turns through its waypoints without a kink" {
+  course = Course(horseshoe(), :forecast, 80)
   minute = each(24, 60) * 60
   expect facing(course, minute - 10).dot(facing(course, minute)) > 0.999
+}
+
+test "when a storm sets off the way that it came, its tested tracks swing round in three hours" {
+  track = through([(0, 1000, 400), (24, 600, 400), (48, 600, 400), (96, 1080, 400)])
+  expect eyes_at(track, 48, 48) == [496, 448, 400, 352, 304].map(y => point(600, y))
+  expect eyes_at(track, 48, 51) == [298, 349, 400, 451, 502].map(y => point(630, y))
+}
+
+// A jump would bring the storm's full strength to all that it jumped over.
+test "on any track, a tested track never jumps" (stops: Stops, error: ForecastError, shift: Shift) {
+  track = track_of(stops)
+  (forecast, course) = (Course(track, :forecast, error), Course(track, shift, error))
+  offs = List.filled_by(step_count + 1, step => course.storms[step].eye - forecast.storms[step].eye)
+  for step in 0..step_count {
+    // Ten degrees of a circle are 0.175 of its radius, and the shift grows by up to 0.56 km a step.
+    expect (offs[step + 1] - offs[step]).length() <= 0.175 * offs[step].length() + 0.56
+  }
 }
 
 fn facing(course: Course, minute: Minute) -> Point {
@@ -90,9 +107,7 @@ test "in every hour of each ready-made storm, the tested tracks lie their share 
       ahead = facing(forecast, hour * 60)
       off = course.storm_at(hour * 60).eye - forecast.storm_at(hour * 60).eye
       rightward = ahead.x * off.y - ahead.y * off.x
-
-      // The shift is only exact at the waypoints.
-      expect (rightward / (km_an_hour * F64(hour))).is_near(1.0, 0.15)
+      expect (rightward / (km_an_hour * F64(hour))).is_near(1.0, 0.001)
     }
   }
 }

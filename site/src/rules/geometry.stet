@@ -15,9 +15,18 @@ pub fn Point.toward(self, other: Point, share: F64) -> Point { self + (other - s
 // A quarter turn to the right, for someone who faces this way.
 pub fn Point.turned_right(self) -> Point { Point { x: -@y, y: @x } }
 
+// Turns one direction toward another, by no more than this many radians.
+pub fn Point.turned_toward(self, wanted: Point, most: F64) -> Point {
+  if @dot(wanted) >= most.cos() { return wanted }
+  angle = if @turned_right().dot(wanted) < 0.0 { -most } else { most }
+  self * angle.cos() + @turned_right() * angle.sin()
+}
+
+pub const west = Point { x: -1.0 }
+
 // A vector of zero has no direction, so it's given the way that most typhoons go, which is west.
 pub fn Point.direction(self) -> Point {
-  if @length() == 0.0 { Point { x: -1.0 } } else { self / @length() }
+  if @length() == 0.0 { west } else { self / @length() }
 }
 
 // A small disc of land or sea, over which the wind is watched.
