@@ -23,6 +23,12 @@ test "a crew goes round a ferry that stays closed" {
     == "10-11 Corvo, 11-15 Emba, 15-22 Hinala, 22-24 Galang"
 }
 
+test "a crew doesn't go the long way round only to wait for its district" {
+  survey = closed_until([(:ferry(:dalisa_faro), 30), (:district(:iloa), 50)])
+  expect stops(survey, :corvo_airfield, 10, :iloa)
+    == "10-11 Corvo, 11-14 Dalisa, 30-34 Faro, 34-36 Galang, 50-52 Iloa"
+}
+
 test "a crew doesn't drive into a district that's closed" {
   expect stops(closed_until([(:district(:osha), 40)]), :pandi_camp, 10, :osha)
     == "10-11 Pandi, 40-42 Osha"

@@ -43,6 +43,15 @@ test "a depot isn't ranked if a storm that turns back would hit it by straying t
   expect not plan.sites.any(site => site.depot == :corvo_airfield)
 }
 
+test "of two sites whose crews arrive together, the one that needs less travel is recommended" {
+  var track = Scenario.crossing.track()
+  track.move_to(1, 1100, 720)
+  sites = Plan(Drill { track, error: 25 }).sites
+  expect sites[0].average_arrival() == sites[1].average_arrival()
+  expect sites[..2].map(site => (site.depot, site.journeys.filter_map(it => it?.travel_hours())))
+    == [(:pandi_camp, [15, 14, 11]), (:mirra_mill, [12, 21, 8])]
+}
+
 // The claims speak of each step's ceiling. This reads the wind itself, minute by minute.
 test "no ranked site or sailing meets the limit's wind on any tested track" {
   for scenario in Scenario.all {
