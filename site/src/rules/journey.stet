@@ -120,7 +120,8 @@ fn opens(link: Link, survey: Survey) -> Hour {
   max(ends, survey.at(:ferry(ferry)).clear_from())
 }
 
-// It's an allowed journey to `end`, and none arrives sooner. It's none only if there isn't one.
+// It's an allowed journey to `end`. None arrives sooner, or as soon with less travel. It's none
+// only if there isn't one.
 pub spec fn is_fastest(
   found: Journey?,
   network: [Link],
@@ -134,10 +135,16 @@ pub spec fn is_fastest(
   })
     and (every other: Journey {
       if other.end() == end and other.is_allowed(network, survey, start, ready) {
-        found is some(journey) and journey.arrives() <= other.arrives()
+        found is some(journey)
+          and journey.arrives() <= other.arrives()
+          and (if journey.arrives() == other.arrives() {
+            hours_on_the_way(journey.legs) <= hours_on_the_way(other.legs)
+          })
       }
     })
 }
+
+spec fn hours_on_the_way(legs: [Leg]) -> Int { legs.sum(leg => Int(leg.link.hours)) }
 
 // The best journey that's been found so far to each place.
 type Best = Map<Place, Journey>
