@@ -49,7 +49,8 @@ The brief leaves the rest open, and this is what was decided.
 - The hardest-hit lines are those of the three districts whose wind goes furthest, for longest, over
   their poles' rating, added up over the five tracks.
 - A crew sets out once its line's worst wind has passed. It never races the storm: it only takes a
-  road or a ferry once that, and both of its ends, have reopened for good.
+  road or a ferry once that, and both of its ends, have reopened for good. Of the ways that arrive
+  soonest, it takes the one with least travel.
 - A site ranks higher if it reaches more of those lines, and then if its crews arrive sooner on
   average. A tie goes to less travel, and then to less wind.
 
@@ -70,8 +71,9 @@ claims of `Plan` in site/src/rules/plan.stet.
   limits on all five tracks.
 - **Journeys.** For each hardest-hit line, a site has an unbroken journey from its depot that sets out
   once the line's worst wind has passed. No journey over the network's links that keeps the rules
-  arrives sooner, and a line is only out of reach if there's no such journey. The search always ends
-  (journey.stet), and a site's average arrival is that of the lines it reaches (staging.stet).
+  arrives sooner, or as soon with less travel. A line is only out of reach if there's no such journey.
+  The search always ends (journey.stet), and a site's average arrival is that of the lines it reaches
+  (staging.stet).
 - **Hardest-hit lines.** Each is damaged and listed once, worst first. A damaged line is only left out
   if the list is full of ones that are at least as bad.
 - **A place's status** is "closed" from its closing time to its reopening time, and at no other. It's

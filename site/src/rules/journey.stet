@@ -5,11 +5,14 @@ import ./clock { Hour, forecast_hours }
 import ./islands { Depot, Ferry, Island, Place, roads }
 import ./survey { Survey }
 
+// The search goes hour by hour, so it relies on every link taking some time.
+pub type TravelTime = Int where 1 <= it <= forecast_hours
+
 // One way along a road, or across on a ferry.
 pub type Link {
   pub readonly from: Place,
   pub readonly to: Place,
-  pub readonly hours: Hour,
+  pub readonly hours: TravelTime,
   pub readonly ferry: Ferry? = none,
 }
   // A crew is only kept off a closed ferry if its link says that it is one.
@@ -146,104 +149,131 @@ pub spec fn is_fastest(
 
 spec fn hours_on_the_way(legs: [Leg]) -> Int { legs.sum(leg => Int(leg.link.hours)) }
 
-// The best journey that's been found so far to each place.
-type Best = Map<Place, Journey>
-
+// Getting to a stop later but with less travel is better if the crew has to wait there anyway. So
+// the search keeps a journey unless another is as soon and as short, and goes on from each in turn.
 pub fn fastest(network: [Link], survey: Survey, start: Place, ready: Hour, end: Place) -> Journey? {
   claim is_fastest(result, network, survey, start, ready, end)
   claim terminates
 
-  var best = Best(), is_settled = false
-  best[start] = Journey { start, ready, legs: [] }
-  while not is_settled {
-    decreases room_to_improve(best, network) + if is_settled { 0 } else { 1 }
-    invariant is_sound(best, network, survey, start, ready)
-    invariant if is_settled {
-      every link in network { has_no_shortcut(best, link, survey) }
+  var kept: List<Journey> = [Journey { start, ready, legs: [] }]
+  for hour in ready..=forecast_hours {
+    invariant is_matched(kept, start, ready, 0)
+    invariant every journey in kept { journey.is_allowed(network, survey, start, ready) }
+    invariant every journey in kept {
+      if journey.arrives() < hour { is_followed_up(journey, kept, network, survey) }
     }
 
-    spec room = room_to_improve(best, network)
-    is_settled = true
-    for at, link in network {
-      invariant room_to_improve(best, network) + (if is_settled { 0 } else { 1 }) <= room
-      invariant is_sound(best, network, survey, start, ready)
-      invariant if is_settled {
-        every tried in network[..at] { has_no_shortcut(best, tried, survey) }
+    due = kept.filter(journey => journey.arrives() == hour)
+    for at, so_far in due {
+      invariant is_matched(kept, start, ready, 0)
+      invariant every journey in kept { journey.is_allowed(network, survey, start, ready) }
+      invariant every journey in kept {
+        journey.arrives() > hour
+          or due[at..].has(journey)
+          or is_followed_up(journey, kept, network, survey)
       }
 
-      so_far = best.get(link.from) else continue
-      departs = max(so_far.arrives(), opens(link, survey))
-      arrives = Hour.of(departs + link.hours) else continue
-      if is_reached_by(best, link.to, arrives) { continue }
-      spec before = best
-      best[link.to] = so_far.then(Leg { link, departs, arrives })
-      proof uses_up_room(before, best, network, at)
-      is_settled = false
+      follow_up(so_far, edit kept, network, survey)
     }
   }
 
   prove every other: Journey {
     if other.is_allowed(network, survey, start, ready) {
-      is_reached_by(best, other.end(), other.arrives())
+      is_matched(kept, other.end(), other.arrives(), hours_on_the_way(other.legs))
     }
   } by {
-    keeps_up_with(other, other.legs.size, best, network, survey)
+    keeps_up_with(other, other.legs.size, kept, network, survey)
   }
 
-  best.get(end)
+  kept
+    .filter(journey => journey.end() == end)
+    .min_by(journey => (journey.arrives(), journey.travel_hours()))
 }
 
-fn is_reached_by(best: Best, place: Place, hour: Int) -> Bool {
-  best.get(place) is some(journey) and journey.arrives() <= hour
+// Adds each way to go on from a journey by one link, unless it's matched already.
+fn follow_up(so_far: Journey, edit kept: List<Journey>, network: [Link], survey: Survey) {
+  claim is_followed_up(so_far, kept, network, survey)
+  claim only_adds(old kept, kept, so_far, network, survey)
+  claim every journey: Journey {
+    if is_followed_up(journey, old kept, network, survey) {
+      is_followed_up(journey, kept, network, survey)
+    }
+  }
+
+  here = so_far.end()
+  for at, link in network {
+    invariant is_followed_up(so_far, kept, network[..at], survey)
+    invariant only_adds(old kept, kept, so_far, network, survey)
+
+    if link.from != here { continue }
+    departs = max(so_far.arrives(), opens(link, survey))
+    arrives = Hour.of(departs + link.hours) else continue
+    next = so_far.then(Leg { link, departs, arrives })
+    if not kept.any(journey => journey.matches(next)) { kept.push(next) }
+  }
 }
 
-spec fn is_sound(best: Best, network: [Link], survey: Survey, start: Place, ready: Hour) -> Bool {
-  is_reached_by(best, start, ready)
-    and (every place, journey in best {
-      journey.end() == place and journey.is_allowed(network, survey, start, ready)
+fn Journey.matches(self, other: Journey) -> Bool {
+  @end() == other.end()
+    and @arrives() <= other.arrives()
+    and @travel_hours() <= other.travel_hours()
+}
+
+// Nothing is taken away, and all that's added arrives after `so_far` and keeps the same rules.
+spec fn only_adds(
+  before: [Journey],
+  after: [Journey],
+  so_far: Journey,
+  network: [Link],
+  survey: Survey,
+) -> Bool {
+  before.size <= after.size
+    and after[..before.size] == before
+    and (every added in after[before.size..] {
+      added.arrives() > so_far.arrives()
+        and (if so_far.is_allowed(network, survey, so_far.start, so_far.ready) {
+          added.is_allowed(network, survey, so_far.start, so_far.ready)
+        })
     })
 }
 
-spec fn has_no_shortcut(best: Best, link: Link, survey: Survey) -> Bool {
-  if best.get(link.from) is some(so_far) {
-    arrives = max(so_far.arrives(), opens(link, survey)) + link.hours
-    arrives > forecast_hours or is_reached_by(best, link.to, arrives)
+// One of these journeys gets to the place by this hour, with no more travel than this.
+spec fn is_matched(kept: [Journey], place: Place, hour: Int, travel: Int) -> Bool {
+  any journey in kept {
+    journey.end() == place
+      and journey.arrives() <= hour
+      and hours_on_the_way(journey.legs) <= travel
   }
 }
 
-// Once no link is a shortcut, no other journey gets ahead at any of its stops.
-proof fn keeps_up_with(other: Journey, count: Size, best: Best, network: [Link], survey: Survey) {
+// Every way to go on from `so_far` by one link is matched.
+spec fn is_followed_up(so_far: Journey, kept: [Journey], network: [Link], survey: Survey) -> Bool {
+  every link in network {
+    arrives = max(so_far.arrives(), opens(link, survey)) + link.hours
+    if link.from == so_far.end() and arrives <= forecast_hours {
+      is_matched(kept, link.to, arrives, hours_on_the_way(so_far.legs) + link.hours)
+    }
+  }
+}
+
+// Once every journey has been followed up, no other gets ahead at any of its stops.
+proof fn keeps_up_with(
+  other: Journey,
+  count: Size,
+  kept: [Journey],
+  network: [Link],
+  survey: Survey,
+) {
   require count <= other.legs.size
   require other.is_allowed(network, survey, other.start, other.ready)
-  require is_reached_by(best, other.start, other.ready)
-  require every link in network { has_no_shortcut(best, link, survey) }
-  claim is_reached_by(best, other.place_after(count), other.hour_after(count))
+  require is_matched(kept, other.start, other.ready, 0)
+  require every journey in kept { is_followed_up(journey, kept, network, survey) }
+  claim is_matched(
+    kept,
+    other.place_after(count),
+    other.hour_after(count),
+    hours_on_the_way(other.legs[..count]),
+  )
 
-  if count > 0 { keeps_up_with(other, count - 1, best, network, survey) }
-}
-
-// A place that hasn't been reached counts as reached just after the forecast ends.
-spec fn best_arrival(best: Best, place: Place) -> Int {
-  if best.get(place) is some(journey) { journey.arrives() } else { forecast_hours + 1 }
-}
-
-// Every shortcut lowers this, so the search can't find them forever.
-spec fn room_to_improve(best: Best, network: [Link]) -> Int {
-  claim result >= 0
-
-  network.sum(link => best_arrival(best, link.to))
-}
-
-proof fn uses_up_room(before: Best, after: Best, network: [Link], at: Int) {
-  require every link in network {
-    best_arrival(after, link.to) <= best_arrival(before, link.to)
-  }
-
-  claim room_to_improve(after, network) <= room_to_improve(before, network)
-  claim if 0 <= at < network.size
-      and best_arrival(after, network[at].to) < best_arrival(before, network[at].to) {
-    room_to_improve(after, network) < room_to_improve(before, network)
-  }
-
-  if network.size > 0 { uses_up_room(before, after, network[..network.size - 1], at) }
+  if count > 0 { keeps_up_with(other, count - 1, kept, network, survey) }
 }
