@@ -144,3 +144,10 @@ test "the sliders still work after an undo has taken away the handle that was he
   tab.type("Ferries", "90")
   expect saved_drill(tab).limits.ferries == 90
 }
+
+test "Delete removes the waypoint that has the focus" {
+  tab = open_tab("/")
+  tab.press_in("Waypoint B", "delete")
+  expect tab.texts(css(".waypoint .caption"))
+    == ["Mon 00:00", "Tue 14:00", "Wed 12:00", "Fri 00:00"]
+}
