@@ -1,6 +1,7 @@
 import test_tabs { BrowserTab, css, open_tab }
 import ./rules/samples { westward }
-import ./steps { drag_on_chart, open_westward, pull, saved_drill }
+import ./rules/scenarios { Scenario }
+import ./steps { drag_on_chart, open_drill, open_westward, pull, saved_drill }
 
 with test_tabs
 
@@ -150,4 +151,24 @@ test "Delete removes the waypoint that has the focus" {
   tab.press_in("Waypoint B", "delete")
   expect tab.texts(css(".waypoint .caption"))
     == ["Mon 00:00", "Tue 14:00", "Wed 12:00", "Fri 00:00"]
+}
+
+test "no key that's pressed on one waypoint's handle changes any other waypoint" {
+  index = each(0..5)
+  handle = each("Waypoint", "Timing and strength of")
+  tab = open_drill(Drill { track: Scenario.crossing.track(), error: 0 })
+  tab.press_in("{handle} {letter(index)}", each("up", "left", "enter", "delete"))
+  waypoints = saved_drill(tab).track.waypoints
+  for other, waypoint in Scenario.crossing.track().waypoints {
+    expect other == index or waypoints.has(waypoint)
+  }
+}
+
+test "Delete removes a waypoint that a drag has just added, and not the one clicked before" {
+  tab = open_westward(400)
+  drag_on_chart(tab, (600, 400), (600, 400))
+  tab.click("Waypoint B")
+  drag_on_chart(tab, (360, 400), (360, 500))
+  tab.press("delete")
+  expect positions(tab) == [(1080, 400), (600, 400), (120, 400)]
 }
