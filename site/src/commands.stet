@@ -8,7 +8,7 @@ pub type Shortcut = play | remove | undo | redo | cancel
 
 pub const commands: List<Command<Shortcut>> = [
   Command { id: :play, label: "Play or pause", keys: "p" },
-  Command { id: :remove, label: "Remove the chosen waypoint", keys: "delete" },
+  Command { id: :remove, label: "Remove the focused or chosen waypoint", keys: "delete" },
   Command { id: :undo, label: "Undo", keys: "mod+z" },
   Command { id: :redo, label: "Redo", keys: "mod+shift+z" },
   Command { id: :cancel, label: "Cancel a drag", keys: "escape" },

@@ -104,6 +104,14 @@ pub fn remove_waypoint() {
   choose(index - 1)
 }
 
+// A handle can have the focus without being chosen, and a key that's pressed on it is meant for it.
+pub fn remove_focused(index: Size, event: KeyEvent) {
+  event.stop_propagation()
+  if @held is not none { return }
+  choose(index)
+  remove_waypoint()
+}
+
 // The chief's limits and forecast error stay as they are.
 pub fn load(scenario: Scenario) {
   session.apply((edit drill) => drill.track = scenario.track())

@@ -154,13 +154,22 @@ test "Delete removes the waypoint that has the focus" {
 }
 
 test "no key that's pressed on one waypoint's handle changes any other waypoint" {
-  index = each(0..5)
+  set_time_limit(120s)
+  track = Scenario.crossing.track()
+  tab = open_drill(Drill { track, error: 0 })
   handle = each("Waypoint", "Timing and strength of")
-  tab = open_drill(Drill { track: Scenario.crossing.track(), error: 0 })
-  tab.press_in("{handle} {letter(index)}", each("up", "left", "enter", "delete"))
-  waypoints = saved_drill(tab).track.waypoints
-  for other, waypoint in Scenario.crossing.track().waypoints {
-    expect other == index or waypoints.has(waypoint)
+  for key in ["up", "left", "enter", "delete"] {
+    for index in 0..track.waypoints.size {
+      // The chosen waypoint is one that every key could change.
+      tab.press_in("Waypoint C", "enter")
+      tab.press_in("{handle} {letter(index)}", key)
+      changed = saved_drill(tab).track
+      for other, waypoint in track.waypoints {
+        expect other == index or changed.waypoints.has(waypoint)
+      }
+
+      if changed != track { tab.click("Undo") }
+    }
   }
 }
 

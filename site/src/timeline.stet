@@ -58,6 +58,7 @@ view TimingKnob(index: Size, waypoint: Waypoint) {
     on.pointercancel={editing.release(event, keeps: false)}
     on.keydown={editing.nudge(:timing(index), event, point(1, -5))}
     on.keydown.enter={editing.choose(index)}
+    on.keydown.delete={editing.remove_focused(index, event)}
   >
     {editing.letter(index)}
     <small>"{waypoint.strength} km/h"</small>

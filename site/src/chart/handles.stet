@@ -41,6 +41,7 @@ pub view Handles() {
       aria-label="Waypoint {editing.letter(index)}"
       on.keydown={editing.nudge(:waypoint(index), event, key_step)}
       on.keydown.enter={editing.choose(index)}
+      on.keydown.delete={editing.remove_focused(index, event)}
     >
       <circle r="11"/>
       <text class="letter" y="4.5">{editing.letter(index)}</text>
