@@ -100,3 +100,26 @@ test "a slider is ignored while a handle is held" {
   expect saved_drill(tab).track.waypoints.map(waypoint => waypoint.y) == [400, 550, 400]
   expect saved_drill(tab).limits == Limits {}
 }
+
+// Drags a slider's thumb through these shares of its length, and lets go.
+fn slide_through(tab: BrowserTab, label: Str, shares: [F64]) {
+  box = tab.bounding_box(label)
+  for i, share in shares {
+    tab.point_at(label, 8.0 + (box.width - 16.0) * share, box.height / 2.0)
+    if i == 0 { tab.pointer_down() }
+  }
+
+  tab.pointer_up()
+}
+
+test "a slider that's let go where it began keeps the number that it then shows" {
+  tab = open_tab("/")
+  for button in ["Storm and limits", "Choose A", "Add next"] { tab.click(button) }
+  expect tab.texts(css(".reading"))[1] == "137 km/h"
+
+  // The thumb moves in fives from 70 to 280, so it begins at 135.
+  slide_through(tab, "Strength", [65.0 / 210.0, 0.8, 65.0 / 210.0])
+  expect tab.texts(css(".reading"))[1] == "135 km/h"
+  tab.type("Ferries", "45")
+  expect tab.texts(css(".reading"))[1] == "135 km/h"
+}
