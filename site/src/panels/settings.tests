@@ -1,8 +1,9 @@
 import test_tabs { BrowserTab, css, open_tab }
+import ../rules/plan { Drill }
 import ../rules/samples { westward }
 import ../rules/survey { Limits }
-import ../rules/track { Waypoint }
-import ../steps { open_westward, pull, saved_drill }
+import ../rules/track { Track, Waypoint }
+import ../steps { open_drill, open_westward, pull, saved_drill }
 
 with test_tabs
 
@@ -122,4 +123,46 @@ test "a slider that's let go where it began keeps the number that it then shows"
   expect tab.texts(css(".reading"))[1] == "135 km/h"
   tab.type("Ferries", "45")
   expect tab.texts(css(".reading"))[1] == "135 km/h"
+}
+
+test "wherever any slider is let go, what the page then shows has been saved" {
+  set_time_limit(120s)
+
+  // None of these is on a step of five.
+  waypoints = [0, 48, 96].map(hour => Waypoint {
+    hour,
+    x: 1000 - 9 * hour,
+    y: 400,
+    strength: 137,
+    radii: [102; 4],
+  })
+
+  tab = open_drill(Drill {
+    track: Track(waypoints),
+    error: 27,
+    limits: Limits { crews: 62, ferries: 53 },
+  })
+
+  other = open_tab("/")
+  for page in [other, tab] {
+    for button in ["Storm and limits", "Choose B"] { page.click(button) }
+  }
+
+  for label in ["Arrives", "Strength", "Sideways shift", "Crews and depots", "Ferries"]
+      + Quadrant.all.map(quadrant => "Reach {quadrant.label}") {
+    start = share_of(tab, label)
+    for shares in [[start, 0.9, start], [start, 0.2, 0.8]] {
+      slide_through(tab, label, shares)
+      expect other.texts(css(".reading")) == tab.texts(css(".reading"))
+    }
+
+    expect share_of(other, label).is_near(0.8, 0.04)
+  }
+}
+
+fn share_of(tab: BrowserTab, label: Str) -> F64 {
+  low = tab.attribute(label, "min")?.to_float() else panic("a slider has a min")
+  high = tab.attribute(label, "max")?.to_float() else panic("a slider has a max")
+  amount = tab.value(label).to_float() else panic("a slider has a number")
+  (amount - low) / (high - low)
 }
