@@ -104,6 +104,7 @@ view WaypointSettings() {
   <p class="note">"Reach is how far from the eye the wind blows at {gale} km/h."</p>
 }
 
+// A thumb that's let go where it began sends no change, though it may have rounded the amount.
 view Slider(
   label: Str,
   amount: Int,
@@ -126,6 +127,7 @@ view Slider(
       value={amount}
       on.input={on.slide(value)}
       on.change={editing.end_slide()}
+      on.pointerup={editing.end_slide()}
     />
     <span class="reading">{reading}</span>
   </label>
