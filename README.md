@@ -12,6 +12,22 @@ Chromium. Running it needs Node 22.15 or later.
     stet prove          # proves the claims
     stet release        # writes the site to site/dist
 
+## Open questions for the owner
+
+The brief doesn't settle these, so each is left as it was built.
+
+1. **Should the gaps between the five tracks be tested too?** A small storm can pass between two of
+   them, so more forecast error can make a depot look safer. Run a storm of 220 km/h with a reach of
+   40 km due west, 75 km south of Quilo school. At 20 km a day the school gets all 220 km/h, and at
+   80 km a day it's ranked as safe. Testing the whole cone would rule out more sites.
+2. **Should the worst-hit line count for more than the other two?** They count alike, so the
+   recommended site may not reach the worst one when another site does. Drag the last waypoint of
+   "Straight across" to just south of Iloa: Pandi camp is recommended and only reaches Lomi, though
+   Corvo airfield reaches Faro.
+3. **Should a chief's own storm be kept apart?** There's one saved drill, and choosing a ready-made
+   storm replaces its track without asking. Undo brings it back, but not after a reload or an edit in
+   another tab. The page could ask first, or keep that storm in its list.
+
 ## Using it
 
 - Drag a lettered waypoint to move the track, or a plus to bend it through a new one. The blue
@@ -44,8 +60,9 @@ The brief leaves the rest open, and this is what was decided.
   their own.
 - A district is too windy if any of its lines is, and a ferry if any of its route is. The wind is
   taken as the most that it could be in each 10 minutes, within about 5 km of those. That errs on
-  the safe side, by about half an hour before rounding for a storm at 10 km/h, and more for a slower
-  or very lopsided one.
+  the safe side, by about half an hour before rounding for a storm at 10 km/h. It can be hours for one
+  that's slow, very lopsided or only grazes a place, which may then close without quite getting the
+  limit's wind.
 - The hardest-hit lines are those of the three districts whose wind goes furthest, for longest, over
   their poles' rating, added up over the five tracks.
 - A crew sets out once its line's worst wind has passed. It never races the storm: it only takes a
@@ -56,9 +73,10 @@ The brief leaves the rest open, and this is what was decided.
 
 ## What's proved
 
-These hold for the plan of every drill. They start from the wind that the model gives each place, on
-each tested track, in each 10 minutes, and they stop at the plan that the page is handed. Most are
-claims of `Plan` in site/src/rules/plan.stet.
+These hold for the plan of every drill. They start from the most wind that the model allows each place,
+on each tested track, in each 10 minutes, and they stop at the plan that the page is handed. They say
+nothing of a storm that takes any other track, even between those five. Most are claims of `Plan` in
+site/src/rules/plan.stet.
 
 - **Closing times.** Every district, ferry and depot is judged by the drill's own track, forecast
   error and limit for that kind of place. It's below that limit on all five tracks until it closes and
