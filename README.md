@@ -22,8 +22,8 @@ The brief doesn't settle these, so each is left as it was built.
    80 km a day it's ranked as safe. Testing the whole cone would rule out more sites.
 2. **Should the worst-hit line count for more than the other two?** They count alike, so the
    recommended site may not reach the worst one when another site does. Drag the last waypoint of
-   "Straight across" to just south of Iloa: Pandi camp is recommended and only reaches Lomi, though
-   Corvo airfield reaches Faro.
+   "Straight across" to (650, 520), by Iloa's pier. Pandi camp is recommended and only reaches Lomi,
+   though Corvo airfield reaches Faro, which is hit harder.
 3. **Should a chief's own storm be kept apart?** There's one saved drill, and choosing a ready-made
    storm replaces its track without asking. Undo brings it back, but not after a reload or an edit in
    another tab. The page could ask first, or keep that storm in its list.
