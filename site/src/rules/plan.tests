@@ -1,5 +1,5 @@
 import ./geometry { Point }
-import ./samples { Stops, track_of, westward }
+import ./samples { Stops, slipping_drill, small_storm, track_of, westward }
 import ./scenarios { Scenario }
 
 test "a storm along y = 650 hits Orosa's wooden lines, and leaves the northern depots" {
@@ -50,6 +50,32 @@ test "of two sites whose crews arrive together, the one that needs less travel i
   expect sites[0].average_arrival() == sites[1].average_arrival()
   expect sites[..2].map(site => (site.depot, site.journeys.filter_map(it => it?.travel_hours())))
     == [(:pandi_camp, [15, 14, 11]), (:mirra_mill, [12, 21, 8])]
+}
+
+fn closure_at(plan: Plan, place: Place) -> Closure {
+  plan.survey.at(place).closure else panic("{place.label()} stays open")
+}
+
+test "a depot isn't ranked if the eye can pass over it between two of the five tracks" {
+  plan = Plan(slipping_drill())
+  ranked = plan.sites.map(site => site.depot)
+  expect not ranked.has(:galang_works) and not ranked.has(:emba_wharf) and ranked.has(:pandi_camp)
+  expect plan.survey.at(:depot(:galang_works)).peak() == 200
+  closed = closure_at(plan, :depot(:galang_works))
+  expect closed.closes <= 48 + 8 and closed.reopens >= 48 + 18
+}
+
+test "more forecast error doesn't let a depot back in" {
+  plan = Plan(Drill { track: small_storm((1180, 705), (20, 705), 220), error: each(20, 80) })
+  expect not plan.sites.any(site => site.depot == :quilo_school)
+  closed = closure_at(plan, :depot(:quilo_school))
+  expect closed.closes <= 72 + 2 and closed.reopens >= 72 + 9
+}
+
+test "a ferry is closed for as long as a storm between the five tracks is over it" {
+  plan = Plan(Drill { track: Scenario.stalling.track(), error: 80 })
+  expect closure_at(plan, :ferry(:mirra_quilo)).closes <= 48 + 5
+  expect closure_at(plan, :ferry(:kessa_quilo)).reopens >= 72 + 11
 }
 
 // The claims speak of each step's ceiling. This reads the wind itself, minute by minute.

@@ -20,6 +20,19 @@ pub fn westward(y: Int) -> Track {
   ])
 }
 
+// A straight track whose gales reach only 40 km, so that it fits between two of the five tracks.
+pub fn small_storm(from: (Int, Int), to: (Int, Int), strength: Strength) -> Track {
+  Track([
+    Waypoint { hour: 0, x: from.0, y: from.1, strength, radii: [40; 4] },
+    Waypoint { hour: 96, x: to.0, y: to.1, strength, radii: [40; 4] },
+  ])
+}
+
+// Its eye can pass over Galang works, though none of the five tracks brings that 50 km/h.
+pub fn slipping_drill() -> Drill {
+  Drill { track: small_storm((1020, 780), (680, 20), 200), error: 80 }
+}
+
 // Waypoints are on a coarse grid, so that a track often stalls, doubles back or leaps the chart.
 pub type Cell = Int where 0 <= it <= 4
 pub data Stop { column: Cell, row: Cell, hours_to_next: u8, strength: Strength, radii: [Radius; 4] }
