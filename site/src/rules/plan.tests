@@ -138,3 +138,33 @@ test "any drill has a plan, and no minute is windier than its survey says" (
     }
   }
 }
+
+// The tracks here are 32 evenly spaced ones, and `nudge` moves them so that any share can come up.
+test "no storm from far left to far right is windier than the plan says, or finds a place open" (
+  stops: Stops,
+  error: ForecastError,
+  limits: Limits,
+  place: Place,
+  nudge: u8,
+  first_minute: u8,
+) {
+  set_time_limit(120s)
+  track = track_of(stops)
+  plan = Plan(Drill { track, error, limits })
+  (exposure, points) = (plan.survey.at(place), landmarks(place))
+  is_ranked = plan.sites.any(site => place == :depot(site.depot))
+  (left, right) = (Course(track, :far_left, error), Course(track, :far_right, error))
+  for minute in Int(first_minute % 10)..96 * 60 by 10 {
+    var wind = 0.0
+    for i in 0..32 {
+      share = (F64(i) + F64(nudge) / 255.0) / 32.0
+      storm = left.storm_at(minute).toward(right.storm_at(minute), share)
+      for point in points { wind = max(wind, storm.wind_at(point)) }
+    }
+
+    expect wind < F64(exposure.worst[minute / 10] + 1) + 1e-9
+    if wind >= F64(limits.at(place)) + 1e-9 {
+      expect exposure.is_closed_at(minute) and not is_ranked
+    }
+  }
+}
