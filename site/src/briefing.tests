@@ -6,6 +6,8 @@ import ./steps { open_drill }
 
 // Its closing times were checked apart from the page, from exact distances to each line and route.
 // The Iloa–Nuvo and Kessa–Quilo ferries are met side on, so their spots close them an hour sooner.
+// Tracks between the five bring Mirra just the limit at Thu 01:00, and its mill at Wed 03:00 and
+// Wed 19:00, so each of those rounds outward.
 const expected: Str = embed "golden/briefing.txt"
 
 test "the briefing has every site, each leg from the best, and each closure on any track"

@@ -1,9 +1,8 @@
 // The tested tracks, and the storm on the one that's shown.
-import math { tau }
 import ../playback
 import ../rules/clock { step_count, steps_per_hour }
 import ../rules/course { Course, Shift }
-import ../rules/geometry { Point }
+import ../rules/geometry { Point, compass }
 import ../rules/wind { Storm }
 import ../session
 import ./paths
@@ -11,8 +10,6 @@ import ./paths
 // Winds at which the storm is shaded, in km/h. The shades add up toward the eye.
 const shaded_winds = [60, 75, 90, 120, 150, 190]
 const arm_count = 5
-
-fn compass(turns: F64) -> Point { Point { x: (turns * tau).cos(), y: (turns * tau).sin() } }
 
 const directions: List<Point> = List.filled_by(48, i => compass(F64(i) / 48.0))
 

@@ -5,7 +5,8 @@ import ./geometry { Point, Spot, west }
 import ./track { Track, Waypoint }
 import ./wind { Storm, Stride }
 
-// The tracks that are tested. Left and right are as the storm faces.
+// The five tracks that are drawn, played and counted for damage. Left and right are as the storm
+// faces.
 pub table Shift | label: Str  | share: F64 {
   far_left      | "Far left"  | -1.0
   left          | "Left"      | -0.5

@@ -4,7 +4,7 @@ import ./survey { Survey }
 
 pub const most_targets = 3
 
-// How far the wind goes over the poles' rating, added up over every step of every tested track.
+// How far the wind goes over the poles' rating, added up over every step of the five tracks.
 pub fn damage(district: District, survey: Survey) -> Int {
   rating = district.poles.rating
   survey.at(:district(district)).by_track.sum(winds => winds.sum(wind => max(wind - rating, 0)))

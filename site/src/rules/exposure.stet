@@ -5,42 +5,51 @@ import ./course { Shift }
 
 pub type Exposure {
   pub readonly by_track: List<Winds>,
+  // In each step, a track that lies between those brings no more than they do, or than this.
+  pub readonly between: Winds,
   pub readonly limit: Int,
   // In each step, the strongest wind that any track brings.
   pub readonly worst: Winds,
   pub readonly closure: Closure?,
 }
-  claim is_worst_of(@worst, @by_track)
+  claim is_worst_of(@worst, @by_track, @between)
   claim covers(@closure, @worst, @limit) and is_tight(@closure, @worst, @limit)
 
-spec fn is_worst_of(worst: [Int], by_track: [Winds]) -> Bool {
+spec fn is_worst_of(worst: [Int], by_track: [Winds], between: [Int]) -> Bool {
   every step in 0..step_count {
     (every winds in by_track { winds[step] <= worst[step] })
-      and (any winds in by_track { winds[step] == worst[step] })
+      and between[step] <= worst[step]
+      and (between[step] == worst[step] or (any winds in by_track { winds[step] == worst[step] }))
   }
 }
 
-pub fn Exposure.new(take by_track: List<Winds>, limit: Int) -> Exposure {
+pub fn Exposure.new(take by_track: List<Winds>, take between: Winds, limit: Int) -> Exposure {
   require by_track.size > 0
-  claim result.by_track == by_track and result.limit == limit
+  claim result.by_track == by_track and result.between == between and result.limit == limit
 
-  worst = List.filled_by(step_count, step => strongest(by_track, step))
+  worst = List.filled_by(step_count, step => max(strongest(by_track, step), between[step]))
   closure = closure_of(worst, limit)
-  Exposure { by_track, limit, worst, closure }
+  Exposure { by_track, between, limit, worst, closure }
 }
 
 fn strongest(by_track: [Winds], step: Int) -> Int {
+  claim by_track.all(winds => winds[step] <= result)
+    and by_track.any(winds => winds[step] == result)
+
   var most = by_track[0][step]
   for winds in by_track { most = max(most, winds[step]) }
   most
 }
 
-// The wind is below the limit on every tested track, from one hour until another.
+// The wind is below the limit on each track and between them, from one hour until another.
 pub spec fn Exposure.is_calm(self, from: Int, until: Int) -> Bool {
-  every winds in @by_track {
-    every step, wind in winds {
-      if from * steps_per_hour <= step < until * steps_per_hour { wind < @limit }
-    }
+  (every winds in @by_track { is_below(winds, @limit, from, until) })
+    and is_below(@between, @limit, from, until)
+}
+
+spec fn is_below(winds: [Int], limit: Int, from: Int, until: Int) -> Bool {
+  every step, wind in winds {
+    if from * steps_per_hour <= step < until * steps_per_hour { wind < limit }
   }
 }
 

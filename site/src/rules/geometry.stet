@@ -1,4 +1,5 @@
 // Positions on the chart, in kilometers, with x running east and y running south.
+import math { tau }
 
 pub const chart_width = 1200
 pub const chart_height = 800
@@ -21,6 +22,9 @@ pub fn Point.turned_toward(self, wanted: Point, most: F64) -> Point {
   angle = if @turned_right().dot(wanted) < 0.0 { -most } else { most }
   self * angle.cos() + @turned_right() * angle.sin()
 }
+
+// The direction that's this many whole turns clockwise from east.
+pub fn compass(turns: F64) -> Point { Point { x: (turns * tau).cos(), y: (turns * tau).sin() } }
 
 pub const west = Point { x: -1.0 }
 

@@ -2,6 +2,7 @@
 import json { Json }
 import ./clock { Hour, forecast_hours, steps_per_hour }
 import ./closure { Closure }
+import ./cone { Cone }
 import ./course { Course, Shift }
 import ./damage { Target, are_hardest_hit, hardest_hit }
 import ./exposure { Exposure }
@@ -38,6 +39,11 @@ spec fn Drill.winds(self, shift: Shift, place: Place) -> [Int] {
   Course(@track, shift, @error).winds_over(place.spots())
 }
 
+spec fn Drill.winds_between(self, place: Place) -> [Int] {
+  (left, right) = (Course(@track, :far_left, @error), Course(@track, :far_right, @error))
+  Cone(left, right).winds_over(place.spots())
+}
+
 spec fn Drill.limit(self, place: Place) -> Int {
   match place {
     :district(_) | :depot(_) => @limits.crews
@@ -45,19 +51,25 @@ spec fn Drill.limit(self, place: Place) -> Int {
   }
 }
 
-// The exposure has this place's limit, and its wind on each tested track.
+// The exposure has this place's limit, and its wind on each of the five tracks and between them.
 spec fn Drill.gives(self, place: Place, exposure: Exposure) -> Bool {
   exposure.limit == @limit(place)
     and exposure.by_track.size == Shift.all.size
     and (every shift: Shift { exposure.by_track[Int(shift)] == @winds(shift, place) })
+    and exposure.between == @winds_between(place)
 }
 
-// On every tested track, the wind here is below its limit from one hour until another.
+// On every track from far left to far right, the wind here is below its limit from one hour until
+// another.
 spec fn Drill.is_calm(self, place: Place, from: Int, until: Int) -> Bool {
-  every shift: Shift {
-    every step, wind in @winds(shift, place) {
-      if from * steps_per_hour <= step < until * steps_per_hour { wind < @limit(place) }
-    }
+  (every shift: Shift {
+    stays_under(@winds(shift, place), @limit(place), from, until)
+  }) and stays_under(@winds_between(place), @limit(place), from, until)
+}
+
+spec fn stays_under(winds: [Int], limit: Int, from: Int, until: Int) -> Bool {
+  every step, wind in winds {
+    if from * steps_per_hour <= step < until * steps_per_hour { wind < limit }
   }
 }
 
@@ -115,7 +127,8 @@ pub fn Plan.new(drill: Drill) -> Plan {
   }
 
   courses = Shift.all.map(shift => drill.course(shift))
-  survey = Survey(courses, drill.limits)
+  cone = Cone(courses[Int(Shift.far_left)], courses[Int(Shift.far_right)])
+  survey = Survey(courses, cone, drill.limits)
   targets = hardest_hit(survey)
   sites = rank_sites(targets, survey)
   prove every place: Place { drill.gives(place, survey.at(place)) } by {
@@ -136,6 +149,7 @@ pub fn Plan.new(drill: Drill) -> Plan {
 proof fn has_each_track(drill: Drill, courses: [Course], place: Place, exposure: Exposure) {
   require identical(courses, Shift.all.map(shift => drill.course(shift)))
   require exposure.by_track == winds_at(place, courses)
+  require exposure.between == drill.winds_between(place)
   require exposure.limit == drill.limits.at(place)
   claim drill.gives(place, exposure)
 }

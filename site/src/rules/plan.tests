@@ -1,5 +1,6 @@
 import ./geometry { Point }
-import ./samples { Stops, slipping_drill, small_storm, track_of, westward }
+import ./islands { places }
+import ./samples { Stops, blow, slipping_drill, small_storm, track_of, westward }
 import ./scenarios { Scenario }
 
 test "a storm along y = 650 hits Orosa's wooden lines, and leaves the northern depots" {
@@ -78,6 +79,34 @@ test "a ferry is closed for as long as a storm between the five tracks is over i
   expect closure_at(plan, :ferry(:kessa_quilo)).reopens >= 72 + 11
 }
 
+// What a place's closure would be if the storm could take only these tracks.
+fn closure_on(courses: [Course], place: Place, limits: Limits) -> Closure? {
+  Exposure(winds_at(place, courses), blow(0, 0, 0), limits.at(place)).closure
+}
+
+fn is_within_an_hour(found: Closure?, wanted: Closure?) -> Bool {
+  (some(one), some(other)) = (found, wanted) else return found == wanted
+  (one.closes - other.closes).abs() <= 1 and (one.reopens - other.reopens).abs() <= 1
+}
+
+test "on a ready-made storm at 25 km a day, the tracks between move no time by over an hour" {
+  plan = Plan(Drill { track: Scenario.all[each(0..Scenario.all.size)].track(), error: 25 })
+  for place in places {
+    of_five = closure_on(plan.courses, place, Limits {})
+    expect is_within_an_hour(plan.survey.at(place).closure, of_five)
+  }
+}
+
+test "on a ready-made storm at 80 km a day, each time is within an hour of that for 41 tracks" {
+  set_time_limit(120s)
+  track = Scenario.all[each(0..Scenario.all.size)].track()
+  plan = Plan(Drill { track, error: 80 })
+  courses = List.filled_by(41, i => Course(track, :far_right, 4 * i - 80))
+  for place in places {
+    expect is_within_an_hour(plan.survey.at(place).closure, closure_on(courses, place, Limits {}))
+  }
+}
+
 // The claims speak of each step's ceiling. This reads the wind itself, minute by minute.
 test "no ranked site or sailing meets the limit's wind on any tested track" {
   for scenario in Scenario.all {
@@ -139,7 +168,28 @@ test "any drill has a plan, and no minute is windier than its survey says" (
   }
 }
 
-// The tracks here are 32 evenly spaced ones, and `nudge` moves them so that any share can come up.
+// This reads the wind itself on 32 evenly spaced tracks, and once in each step. `nudge` moves the
+// tracks, so that any share of the error can come up.
+fn expect_allowed_for(drill: Drill, plan: Plan, place: Place, nudge: u8, first_minute: Int) {
+  (exposure, points) = (plan.survey.at(place), landmarks(place))
+  is_ranked = plan.sites.any(site => place == :depot(site.depot))
+  left = Course(drill.track, :far_left, drill.error)
+  right = Course(drill.track, :far_right, drill.error)
+  for minute in first_minute..96 * 60 by 10 {
+    var wind = 0.0
+    for i in 0..32 {
+      share = (F64(i) + F64(nudge) / 255.0) / 32.0
+      storm = left.storm_at(minute).toward(right.storm_at(minute), share)
+      for point in points { wind = max(wind, storm.wind_at(point)) }
+    }
+
+    expect wind < F64(exposure.worst[minute / 10] + 1) + 1e-9
+    if wind >= F64(drill.limits.at(place)) + 1e-9 {
+      expect exposure.is_closed_at(minute) and not is_ranked
+    }
+  }
+}
+
 test "no storm from far left to far right is windier than the plan says, or finds a place open" (
   stops: Stops,
   error: ForecastError,
@@ -149,22 +199,13 @@ test "no storm from far left to far right is windier than the plan says, or find
   first_minute: u8,
 ) {
   set_time_limit(120s)
-  track = track_of(stops)
-  plan = Plan(Drill { track, error, limits })
-  (exposure, points) = (plan.survey.at(place), landmarks(place))
-  is_ranked = plan.sites.any(site => place == :depot(site.depot))
-  (left, right) = (Course(track, :far_left, error), Course(track, :far_right, error))
-  for minute in Int(first_minute % 10)..96 * 60 by 10 {
-    var wind = 0.0
-    for i in 0..32 {
-      share = (F64(i) + F64(nudge) / 255.0) / 32.0
-      storm = left.storm_at(minute).toward(right.storm_at(minute), share)
-      for point in points { wind = max(wind, storm.wind_at(point)) }
-    }
+  drill = Drill { track: track_of(stops), error, limits }
+  expect_allowed_for(drill, Plan(drill), place, nudge, first_minute % 10)
+}
 
-    expect wind < F64(exposure.worst[minute / 10] + 1) + 1e-9
-    if wind >= F64(limits.at(place)) + 1e-9 {
-      expect exposure.is_closed_at(minute) and not is_ranked
-    }
-  }
+test "on each ready-made storm, the plan allows for every track at every place" {
+  set_time_limit(120s)
+  drill = Drill { track: Scenario.all[each(0..Scenario.all.size)].track(), error: each(25, 80) }
+  plan = Plan(drill)
+  for place in places { expect_allowed_for(drill, plan, place, 128, 0) }
 }

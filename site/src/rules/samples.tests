@@ -12,6 +12,9 @@ pub fn blow(wind: Int, from: Int, until: Int) -> Winds {
   List.filled_by(step_count, step => if from <= step * step_minutes < until { wind } else { 10 })
 }
 
+// A place whose limit is 60 km/h, and which gets only a light breeze between these tracks.
+pub fn exposure_to(by_track: List<Winds>) -> Exposure { Exposure(by_track, blow(10, 0, 0), 60) }
+
 // A round storm of 220 km/h that goes due west from x = 1080 at 10 km/h, with gales out to 100 km.
 pub fn westward(y: Int) -> Track {
   Track([
@@ -60,6 +63,6 @@ pub fn uncertain_drill() -> Drill {
 pub fn closed_until(closures: [(Place, Int)]) -> Survey {
   Survey.of(place => {
     until = closures.first_where(((closed, _)) => closed == place)?.1 else 0
-    Exposure([blow(100, 60, until * 60)], 60)
+    exposure_to([blow(100, 60, until * 60)])
   })
 }

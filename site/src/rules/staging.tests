@@ -1,7 +1,6 @@
 import ./damage { hardest_hit }
-import ./exposure { Exposure }
 import ./islands { Place }
-import ./samples { blow, closed_until }
+import ./samples { blow, closed_until, exposure_to }
 
 fn ranking(closures: [(Place, Int)]) -> List<(Depot, Int?)> {
   survey = closed_until(closures)
@@ -36,9 +35,9 @@ test "of the sites that all wait for the same district, the nearest comes first"
   // Faro's worst wind is over by hour 2, but it only reopens at hour 50.
   var winds = blow(70, 60, 50 * 60)
   winds[6] = 200
-  survey = Survey.of(
-    place => Exposure([if place == :district(:faro) { winds } else { blow(10, 0, 0) }], 60)
-  )
+  survey = Survey.of(place => exposure_to([
+    if place == :district(:faro) { winds } else { blow(10, 0, 0) },
+  ]))
   sites = rank_sites(hardest_hit(survey), survey)
   expect sites.all(site => site.average_arrival() == 52 * 60)
   expect sites[..3].map(site => site.depot) == [:galang_works, :emba_wharf, :mirra_mill]

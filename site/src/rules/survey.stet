@@ -1,6 +1,7 @@
 // Every place's winds and closure, over all of the tested tracks.
 import json { Json }
 import ./closure { Winds }
+import ./cone { Cone }
 import ./course { Course }
 import ./exposure { Exposure }
 import ./islands { Depot, District, Ferry, Place }
@@ -23,14 +24,17 @@ pub type Survey { districts: List<Exposure>, depots: List<Exposure>, ferries: Li
     and @depots.size == Depot.all.size
     and @ferries.size == Ferry.all.size
 
-pub fn Survey.new(courses: [Course], limits: Limits) -> Survey {
+pub fn Survey.new(courses: [Course], cone: Cone, limits: Limits) -> Survey {
   require courses.size > 0
   claim every place: Place {
     result.at(place).by_track == winds_at(place, courses)
+      and result.at(place).between == cone.winds_over(place.spots())
       and result.at(place).limit == limits.at(place)
   }
 
-  Survey.of(place => Exposure(winds_at(place, courses), limits.at(place)))
+  Survey.of(
+    place => Exposure(winds_at(place, courses), cone.winds_over(place.spots()), limits.at(place))
+  )
 }
 
 pub fn Survey.of(exposure_at: fn(Place) -> Exposure) -> Survey {

@@ -1,9 +1,10 @@
 import ./closure { Closure }
 import ./course { Shift }
-import ./samples { westward }
+import ./samples { exposure_to, westward }
 
 fn survey_along(y: Int, error: Int, limits: Limits = Limits {}) -> Survey {
-  Survey(Shift.all.map(shift => Course(westward(y), shift, error)), limits)
+  courses = Shift.all.map(shift => Course(westward(y), shift, error))
+  Survey(courses, Cone(courses[0], courses[4]), limits)
 }
 
 test "a depot on the track is closed for ten hours each side of the eye" {
@@ -37,7 +38,7 @@ test "no minute's wind is at the limit outside a closure, on a track that's bent
   track.set_hour(1, Int(hour) % 96)
   track.set_radius(1, :south_west, radius)
   course = Course(track, :left, 30)
-  exposure = Exposure(winds_at(place, [course]), 60)
+  exposure = exposure_to(winds_at(place, [course]))
   for minute in 0..=96 * 60 {
     if course.storm_at(minute).wind_at(place.position()) >= 60.0 {
       expect exposure.is_closed_at(minute)

@@ -31,6 +31,13 @@ fn Reach.toward(self, direction: Point) -> F64 {
     + falling * falling * (if falling > 0.0 { @south_east } else { @north_west })
 }
 
+// Where the gales end in this direction, from the eye.
+pub fn Reach.outline(self, direction: Point) -> Point { direction * @toward(direction) }
+
+// The most that the outline's second derivative can be, in km per radian squared. The reach's own
+// first is at most the lopsidedness, and its second is at most twice that.
+pub fn Reach.sharpest_bend(self) -> F64 { @longest() + 4.0 * (@longest() - @shortest()) }
+
 fn Reach.longest(self) -> F64 {
   max(max(@north_east, @south_east), max(@south_west, @north_west))
 }
@@ -39,7 +46,7 @@ fn Reach.shortest(self) -> F64 {
   min(min(@north_east, @south_east), min(@south_west, @north_west))
 }
 
-fn Reach.joined(self, other: Reach) -> Reach {
+pub fn Reach.joined(self, other: Reach) -> Reach {
   Reach {
     north_east: max(@north_east, other.north_east),
     south_east: max(@south_east, other.south_east),
@@ -60,7 +67,7 @@ pub fn Storm.toward(self, other: Storm, share: F64) -> Storm {
 }
 
 // The wind at a distance that's measured in reaches. It never rises on the way out.
-fn profile(strength: F64, reaches: F64) -> F64 {
+pub fn profile(strength: F64, reaches: F64) -> F64 {
   if reaches <= core { return strength }
   if reaches >= 1.0 { return F64(gale) / (reaches * reaches) }
   F64(gale) + (strength - F64(gale)) * (1.0 / reaches - 1.0) / (1.0 / core - 1.0)
