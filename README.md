@@ -16,15 +16,11 @@ Chromium. Running it needs Node 22.15 or later.
 
 The brief doesn't settle these, so each is left as it was built.
 
-1. **Should the gaps between the five tracks be tested too?** A small storm can pass between two of
-   them, so more forecast error can make a depot look safer. Run a storm of 220 km/h with a reach of
-   40 km due west, 75 km south of Quilo school. At 20 km a day the school gets all 220 km/h, and at
-   80 km a day it's ranked as safe. Testing the whole cone would rule out more sites.
-2. **Should the worst-hit line count for more than the other two?** They count alike, so the
+1. **Should the worst-hit line count for more than the other two?** They count alike, so the
    recommended site may not reach the worst one when another site does. Drag the last waypoint of
    "Straight across" to (650, 520), by Iloa's pier. Pandi camp is recommended and only reaches Lomi,
    though Corvo airfield reaches Faro, which is hit harder.
-3. **Should a chief's own storm be kept apart?** There's one saved drill, and choosing a ready-made
+2. **Should a chief's own storm be kept apart?** There's one saved drill, and choosing a ready-made
    storm replaces its track without asking. Undo brings it back, but not after a reload or an edit in
    another tab. The page could ask first, or keep that storm in its list.
 
@@ -50,9 +46,13 @@ The brief leaves the rest open, and this is what was decided.
 
 - The forecast is 96 hours long, and nothing is known after it. No journey runs past its end, and a
   place that's windy in its last hour reopens "Fri or later".
-- Five tracks are tested: the forecast, and two to each side that stray further each day. There's one
-  timetable for them all, so a place closes for the earliest and reopens after the latest. It stays
-  closed through a lull, and through the eye.
+- Five tracks are drawn and played: the forecast, and two to each side that stray further each day.
+  Every track from far left to far right is tested, whatever share of the error it's shifted by.
+  Closing times, safe sites, journeys, a place's peak wind and the hour when a line's worst wind has
+  passed all take in every one of those.
+- There's one timetable for them all, so a place closes for the earliest and reopens after the latest.
+  It stays closed through a lull, and through the eye. A place that none of the five closes, but
+  another does, reads "closed between the tracks".
 - At every moment, the shift is across the way that the storm faces. Where it turns faster than 60° an
   hour, the tested tracks swing round at that rate, and so take up to three hours to catch up. A storm
   that stands still faces the way that it last went, or else the way that it will first go, or else west.
@@ -63,6 +63,12 @@ The brief leaves the rest open, and this is what was decided.
   the safe side, by about half an hour before rounding for a storm at 10 km/h. It can be hours for one
   that's slow, very lopsided or only grazes a place, which may then close without quite getting the
   limit's wind.
+- The tracks between the five err in the same way, and by about as much. On the ready-made storms,
+  each time is within an hour of that for 41 evenly spaced tracks at 80 km a day, and of that for the
+  five alone at 25. Against the wind itself, most times are safe by an hour at most, and a few by up
+  to three. The exceptions are districts that a storm only grazes: Jari closes on "Stalling in the
+  south" at 25 km a day, and Aluna on "Turning north" at 80, without quite getting the limit's wind,
+  and there Lomi is closed 22 hours too long.
 - The hardest-hit lines are those of the three districts whose wind goes furthest, for longest, over
   their poles' rating, added up over the five tracks.
 - A crew sets out once its line's worst wind has passed. It never races the storm: it only takes a
@@ -74,19 +80,19 @@ The brief leaves the rest open, and this is what was decided.
 ## What's proved
 
 These hold for the plan of every drill. They start from the most wind that the model allows each place,
-on each tested track, in each 10 minutes, and they stop at the plan that the page is handed. They say
-nothing of a storm that takes any other track, even between those five. Most are claims of `Plan` in
-site/src/rules/plan.stet.
+in each 10 minutes, on each of the five tracks and between them, and they stop at the plan that the
+page is handed. That those figures cover every track from far left to far right is only tested. Most
+are claims of `Plan` in site/src/rules/plan.stet.
 
 - **Closing times.** Every district, ferry and depot is judged by the drill's own track, forecast
-  error and limit for that kind of place. It's below that limit on all five tracks until it closes and
-  from when it reopens, and reaches it in both the first and the last hour that it's closed.
-- **Sites.** A depot is ranked if, and only if, it stays below the crews' limit on all five tracks for
-  the whole forecast. Each is ranked once, in the order given above. If any is ranked, one is
-  recommended, and no other is better.
+  error and limit for that kind of place. The most wind that it's allowed is below that limit until it
+  closes and from when it reopens, and reaches it in both the first and the last hour that it's closed.
+- **Sites.** A depot is ranked if, and only if, it stays below the crews' limit on the five tracks and
+  between them for the whole forecast. Each is ranked once, in the order given above. If any is ranked,
+  one is recommended, and no other is better.
 - **Ferries.** Every leg that ends on another island is on a ferry that joins its two ends, and
   leaves once any closure of that ferry is over. On every leg, the ferry and both ends are below their
-  limits on all five tracks.
+  limits on the five tracks and between them.
 - **Journeys.** For each hardest-hit line, a site has an unbroken journey from its depot that sets out
   once the line's worst wind has passed. No journey over the network's links that keeps the rules
   arrives sooner, or as soon with less travel. A line is only out of reach if there's no such journey.
@@ -109,7 +115,8 @@ but the search ends.
   floats, and are checked against answers worked out by hand. The shift is also measured in each 10
   minutes of generated tracks.
 - That the wind for each 10 minutes is never below the real one, but for a dropped fraction. That's
-  checked minute by minute, on generated drills.
+  checked on generated drills: minute by minute on the five tracks, and once in each 10 minutes on 32
+  tracks at drawn shares of the error. The wind between the tracks is worked out in cone.stet.
 - That the wind is watched along the whole of every line and ferry route, that the network's links are
   just the roads, ferries and depots in the tables, and that those tables match the islands as drawn.
 - How a line's damage is added up, and that the list of the hardest-hit holds three.

@@ -18,8 +18,9 @@ pub view Help(on.close) {
     <h3>"Read the plan"</h3>
     <ul>
       <li>
-        "Five tracks are tested: the forecast, and two to each side. A place closes when any of them "
-        "brings the limit's wind to any of its lines or its route, and reopens after the last has gone. "
+        "Five tracks are drawn: the forecast, and two to each side. Those are tested, and so is every "
+        "track between them. A place closes when any track brings the limit's wind to any of its lines "
+        "or its route, and reopens after the last has gone. "
         "So a place can be closed while the storm that you see is still some way off."
       </li>
       <li>"Closing times round earlier and reopening times round later, to whole hours."</li>

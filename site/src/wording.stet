@@ -17,7 +17,7 @@ pub fn reason(plan: Plan, drill: Drill) -> Text {
   site = plan.recommended()
     else return "Every depot gets {limit} km/h or more on at least one tested track. Hold crews off the islands."
 
-  "It stays below {limit} km/h on all {Shift.all.size} tested tracks. {prospects(site)}"
+  "It stays below {limit} km/h on all {Shift.all.size} tested tracks and between them. {prospects(site)}"
 }
 
 fn prospects(site: Site) -> Text {
@@ -51,6 +51,10 @@ pub fn target_text(target: Target, exposure: Exposure) -> Text {
 }
 
 pub fn closing_tracks_text(exposure: Exposure) -> Text {
+  if exposure.is_closed_only_between() {
+    return "Up to {exposure.peak()} km/h, closed between the tracks"
+  }
+
   "Up to {exposure.peak()} km/h, closed on {exposure.closing_track_count()} of {Shift.all.size} tracks"
 }
 

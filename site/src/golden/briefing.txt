@@ -1,6 +1,6 @@
 TYPHOON DRILL BRIEFING (AN EXERCISE)
 
-Stage crews at Galang works. It stays below 70 km/h on all 5 tested tracks. Crews reach the 3 hardest-hit lines by Thu 06:00.
+Stage crews at Galang works. It stays below 70 km/h on all 5 tested tracks and between them. Crews reach the 3 hardest-hit lines by Thu 06:00.
 
 Assumptions
   Crews stop at 70 km/h, and ferries at 45 km/h.

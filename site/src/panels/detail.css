@@ -15,11 +15,15 @@ text { fill: var(--muted-foreground); font-size: 15px; }
 path { fill: none; }
 .closed { fill: #fb718522; }
 .day { stroke: var(--border); }
+.worst { stroke: var(--closing); stroke-width: 2; }
 .wind { stroke: #ffffff50; stroke-width: 1.3; }
 .wind.shown { stroke: var(--primary); stroke-width: 3; }
 .limit { stroke: var(--closed); stroke-width: 1.5; stroke-dasharray: 6 5; }
 .limit-label { fill: var(--closed); }
 .now { stroke: #fff; }
+
+.key { margin: 0.2rem 0 0; color: var(--closing); font-size: 0.8rem; }
+.key::before { display: inline-block; width: 1rem; margin-right: 0.4rem; border-top: 2px solid; vertical-align: middle; content: ""; }
 
 dl { display: block; margin: 0.4rem 0 0; font-size: 0.84rem; }
 dl div { display: flex; justify-content: space-between; color: var(--muted-foreground); }

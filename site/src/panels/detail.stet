@@ -1,4 +1,4 @@
-// One place's wind over time, on each of the tested tracks.
+// One place's wind over time, on each of the five tracks, and at its worst on any track.
 import icons { Icon }
 import ../chart/paths
 import ../inspection
@@ -29,6 +29,10 @@ pub view Detail(place: Place) {
       "{closure_text(@exposure.closure)}. The wind peaks at {@exposure.peak()} km/h."
     </p>
     <WindPlot exposure={@exposure}/>
+    <p class="key">
+      "The most wind on any track from far left to far right."
+      if @exposure.is_closed_only_between() { " This place is closed between the tracks." }
+    </p>
     <dl>
       for shift in Shift.all {
         <div class.shown={shift == playback.shift}>
@@ -46,6 +50,7 @@ const height = 150.0
 view WindPlot(exposure: Exposure) {
   live km_h_tall = F64(max(exposure.peak(), exposure.limit)) * 1.15
   live curves = exposure.by_track.map(winds => curve(winds, @km_h_tall))
+  live worst = curve(exposure.worst, @km_h_tall)
   live limit_y = down(exposure.limit, @km_h_tall)
 
   <svg viewBox="0 0 {step_count} {height + 24.0}" role="img" aria-label="Wind on each tested track">
@@ -61,6 +66,7 @@ view WindPlot(exposure: Exposure) {
       <path class="day" d="M{hour * steps_per_hour} 0V{height + 20.0}"/>
       <text x={hour * steps_per_hour + 6} y={height + 19.0}>{day_name(hour)}</text>
     }
+    <path class="worst" d={@worst}/>
     for shift in Shift.all {
       <path class="wind" class.shown={shift == playback.shift} d={@curves[Int(shift)]}/>
     }

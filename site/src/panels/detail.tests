@@ -1,5 +1,6 @@
 import test_tabs { css }
-import ../steps { open_westward }
+import ../rules/samples { slipping_drill }
+import ../steps { open_drill, open_westward }
 
 with test_tabs
 
@@ -12,6 +13,7 @@ test "clicking a depot on the chart shows its closure on each track" {
   expect tab.texts(css(".detail dd"))
     == ["Stays open", "Stays open", "Stays open", "Stays open", "Closed Tue 11:00 to Wed 01:00"]
   expect tab.texts(css(".summary")) == ["Closed Tue 11:00 to Wed 01:00. The wind peaks at 73 km/h."]
+  expect tab.texts(css(".key")) == ["The most wind on any track from far left to far right."]
   tab.click("Close Galang works")
   expect tab.count(css(".detail")) == 0
 }
@@ -45,4 +47,17 @@ test "a place's plot shades its closure on any track, and picks out the shown tr
   expect tab.attribute(css(".detail .wind.shown"), "d")?.contains(" 19.6L") == false
   tab.click("Far right")
   expect tab.attribute(css(".detail .wind.shown"), "d")?.contains(" 19.6L") == true
+}
+
+test "a place that's closed between the tracks has a plot that shows the wind there" {
+  tab = open_drill(slipping_drill())
+  tab.click(css(".depot[data-place=galang_works]"))
+  expect tab.texts(css(".detail dd")) == ["Stays open"; 5]
+  expect tab.has_text(css(".summary"), "The wind peaks at 200 km/h.")
+  expect tab.has_text(css(".key"), "closed between the tracks")
+
+  // Only the curve for any track rises above the limit, and it goes up to the peak.
+  limit = tab.bounding_box(css(".detail .limit"))
+  expect tab.bounding_boxes(css(".detail .wind")).all(curve => curve.y > limit.y)
+  expect tab.attribute(css(".detail .worst"), "d")?.contains(" 19.6L") == true
 }

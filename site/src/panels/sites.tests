@@ -1,7 +1,7 @@
 // The times here were worked out apart from the page, from exact distances to each line and route.
 import test_tabs { css }
 import ../rules/plan { Drill, Plan }
-import ../rules/samples { westward }
+import ../rules/samples { slipping_drill, small_storm, westward }
 import ../rules/scenarios { Scenario }
 import ../rules/survey { Limits }
 import ../steps { open_drill, open_westward }
@@ -13,7 +13,7 @@ test "a storm along Orosa is best met from Galang, though Quilo reopens too late
   expect tab.texts(css(".verdict h2")) == ["Stage crews at Galang works"]
   expect tab.count(css(".verdict.is-open")) == 1 and tab.count(css(".verdict.is-closed")) == 0
   expect tab.texts(css(".verdict p")) == [
-    "It stays below 60 km/h on all 5 tested tracks. Crews reach 2 of the 3 hardest-hit lines by Thu 05:00.",
+    "It stays below 60 km/h on all 5 tested tracks and between them. Crews reach 2 of the 3 hardest-hit lines by Thu 05:00.",
   ]
 
   expect tab.texts(css(".targets b")) == ["Mirra", "Osha", "Quilo"]
@@ -92,6 +92,20 @@ test "a depot that only one track closes is listed as ruled out, and not as a si
   expect tab.texts(css(".ruled-out small"))[0] == "Up to 73 km/h, closed on 1 of 5 tracks"
   expect not tab.texts(css(".site b")).has("Galang works")
   expect tab.count(css(".site")) + tab.count(css(".ruled-out li")) == 8
+}
+
+test "a depot that the eye can pass over between the five tracks is ruled out, and says so" {
+  tab = open_drill(slipping_drill())
+  expect tab.texts(css(".ruled-out li", showing: "Galang works"))[0]
+    .ends_with("Up to 200 km/h, closed between the tracks")
+  expect tab.texts(css(".ruled-out b")).has("Emba wharf")
+  expect tab.texts(css(".site b")).has("Pandi camp")
+}
+
+test "a depot that one of the five tracks closes is still closed when more error spreads them" {
+  (error, why) = each((20, "closed on 1 of 5 tracks"), (80, "220 km/h, closed between the tracks"))
+  tab = open_drill(Drill { track: small_storm((1180, 705), (20, 705), 220), error })
+  expect tab.texts(css(".ruled-out li", showing: "Quilo school"))[0].ends_with(why)
 }
 
 test "each hardest-hit line is given its own peak and poles" {

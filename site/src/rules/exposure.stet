@@ -108,3 +108,7 @@ pub fn Exposure.closure_on(self, shift: Shift) -> Closure? {
 pub fn Exposure.closing_track_count(self) -> Int {
   @by_track.count(winds => winds.any(wind => wind >= @limit))
 }
+
+pub fn Exposure.is_closed_only_between(self) -> Bool {
+  not @stays_open() and @closing_track_count() == 0
+}
