@@ -12,18 +12,6 @@ Chromium. Running it needs Node 22.15 or later.
     stet prove          # proves the claims
     stet release        # writes the site to site/dist
 
-## Open questions for the owner
-
-The brief doesn't settle these, so each is left as it was built.
-
-1. **Should the worst-hit line count for more than the other two?** They count alike, so the
-   recommended site may not reach the worst one when another site does. Drag the last waypoint of
-   "Straight across" to (650, 520), by Iloa's pier. Pandi camp is recommended and only reaches Lomi,
-   though Corvo airfield reaches Faro, which is hit harder.
-2. **Should a chief's own storm be kept apart?** There's one saved drill, and choosing a ready-made
-   storm replaces its track without asking. Undo brings it back, but not after a reload or an edit in
-   another tab. The page could ask first, or keep that storm in its list.
-
 ## Using it
 
 - Drag a lettered waypoint to move the track, or a plus to bend it through a new one. The blue
@@ -45,7 +33,9 @@ The brief doesn't settle these, so each is left as it was built.
 The brief leaves the rest open, and this is what was decided.
 
 - The forecast is 96 hours long, and nothing is known after it. No journey runs past its end, and a
-  place that's windy in its last hour reopens "Fri or later".
+  place that's windy in its last hour reopens "Fri or later". Whenever one does, the verdict on the
+  page and in the briefing ends by saying that the storm is still over the islands. That changes no
+  ranking.
 - Five tracks are drawn and played: the forecast, and two to each side that stray further each day.
   Every track from far left to far right is tested, whatever share of the error it's shifted by.
   Closing times, safe sites, journeys, a place's peak wind and the hour when a line's worst wind has
@@ -75,7 +65,11 @@ The brief leaves the rest open, and this is what was decided.
   road or a ferry once that, and both of its ends, have reopened for good. Of the ways that arrive
   soonest, it takes the one with least travel.
 - A site ranks higher if it reaches more of those lines, and then if its crews arrive sooner on
-  average. A tie goes to less travel, and then to less wind.
+  average. A tie goes to less travel, and then to less wind. The worst-hit line counts like the other
+  two, so the recommended site may not reach it when another site does.
+- There's one saved drill. If its track isn't a ready-made one, choosing a ready-made storm asks
+  first. Keep, or Escape, changes nothing. Replace loads the track, and Undo brings the old one back.
+  The forecast error and the limits stay as they are.
 
 ## What's proved
 
