@@ -1,5 +1,5 @@
 import test_tabs { css }
-import ./rules/samples { uncertain_drill }
+import ./rules/samples { lingering_drill, uncertain_drill }
 import ./rules/scenarios { Scenario }
 import ./rules/survey { Limits }
 import ./steps { open_drill }
@@ -43,6 +43,20 @@ test "the timetable and the chart give the briefing's times, whichever track is 
       :ferry(ferry) => expect tab.attribute(css("[data-place={ferry.name}]"), "data-tip") == tip
     }
   }
+}
+
+test "when the forecast ends in mid-storm, the page's verdict and the briefing's end by saying so"
+    with test_tabs {
+  tab = open_drill(lingering_drill())
+  expect tab.texts(css(".verdict h2")) == ["Stage crews at Pandi camp"]
+  verdict = tab.texts(css(".verdict p"))[0]
+  expect verdict.ends_with(
+    ". The forecast ends with the storm still over the islands, so a site that's safe until then may be hit later."
+  )
+  tab.click("Closing times")
+  expect tab.texts(css("tr:has([data-name='Iloa–Nuvo ferry']) .reopens")) == ["Fri or later"]
+  tab.click("Download a briefing")
+  expect tab.downloads()[0].text().lines()[2] == "Stage crews at Pandi camp. {verdict}"
 }
 
 test "when no depot is safe, the briefing names no site and no journey" {

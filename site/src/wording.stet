@@ -12,12 +12,23 @@ pub fn headline(plan: Plan) -> Text {
   "Stage crews at {site.depot.label}"
 }
 
+const still_stormy = "The forecast ends with the storm still over the islands"
+
 pub fn reason(plan: Plan, drill: Drill) -> Text {
   limit = drill.limits.crews
-  site = plan.recommended()
-    else return "Every depot gets {limit} km/h or more on at least one tested track. Hold crews off the islands."
+  ends_in_storm = plan.survey.ends_in_storm()
+  site = plan.recommended() else {
+    warning = if ends_in_storm { " {still_stormy}." } else { "" }
+    return "Every depot gets {limit} km/h or more on at least one tested track. Hold crews off the islands.{warning}"
+  }
 
-  "It stays below {limit} km/h on all {Shift.all.size} tested tracks and between them. {prospects(site)}"
+  warning = if ends_in_storm {
+    " {still_stormy}, so a site that's safe until then may be hit later."
+  } else {
+    ""
+  }
+
+  "It stays below {limit} km/h on all {Shift.all.size} tested tracks and between them. {prospects(site)}{warning}"
 }
 
 fn prospects(site: Site) -> Text {

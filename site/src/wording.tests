@@ -1,6 +1,8 @@
 import ./rules/damage { hardest_hit }
 import ./rules/islands { Place }
 import ./rules/samples { closed_until }
+import ./rules/scenarios { Scenario }
+import ./rules/survey { Limits }
 import ./rules/staging { rank_sites }
 
 fn best_site(closures: [(Place, Int)]) -> Site {
@@ -27,3 +29,17 @@ test "no time is promised for a line whose ferries never reopen" {
 }
 
 expect average_text(best_site([])) == ""
+
+test "no ready-made storm is still over the islands when its forecast ends" {
+  drill = Drill { track: Scenario.all[each(0..Scenario.all.size)].track(), error: 25 }
+  expect not reason(Plan(drill), drill).contains("The forecast ends")
+}
+
+test "with no safe site, the verdict only says that the storm is still over the islands if it is" {
+  var drill = Drill { track: Scenario.giant.track(), error: 80, limits: Limits { crews: 40 } }
+  expect reason(Plan(drill), drill).ends_with("Hold crews off the islands.")
+  drill.track.move_to(4, 455, 290)
+  expect reason(Plan(drill), drill).ends_with(
+    "Hold crews off the islands. The forecast ends with the storm still over the islands."
+  )
+}

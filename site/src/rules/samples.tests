@@ -4,6 +4,7 @@ import ./closure { Winds }
 import ./exposure { Exposure }
 import ./islands { Place }
 import ./plan { Drill }
+import ./scenarios { Scenario }
 import ./survey { Limits, Survey }
 import ./track { Radius, Strength, Track, Waypoint }
 
@@ -34,6 +35,13 @@ pub fn small_storm(from: (Int, Int), to: (Int, Int), strength: Strength) -> Trac
 // Its eye can pass over Galang works, though none of the five tracks brings that 50 km/h.
 pub fn slipping_drill() -> Drill {
   Drill { track: small_storm((1020, 780), (680, 20), 200), error: 80 }
+}
+
+// "Straight across", but it turns back and is still by Iloa's pier when the forecast ends.
+pub fn lingering_drill() -> Drill {
+  var track = Scenario.crossing.track()
+  track.move_to(4, 650, 520)
+  Drill { track, error: 25 }
 }
 
 // Waypoints are on a coarse grid, so that a track often stalls, doubles back or leaps the chart.

@@ -4,7 +4,7 @@ import ./closure { Winds }
 import ./cone { Cone }
 import ./course { Course }
 import ./exposure { Exposure }
-import ./islands { Depot, District, Ferry, Place }
+import ./islands { Depot, District, Ferry, Place, places }
 
 pub const lowest_limit = 40
 pub const highest_limit = 120
@@ -51,6 +51,11 @@ pub fn Survey.at(self, place: Place) -> read Exposure {
     :depot(depot) => @depots[Int(depot)]
     :ferry(ferry) => @ferries[Int(ferry)]
   }
+}
+
+// Whether any place is still closed when the forecast ends.
+pub fn Survey.ends_in_storm(self) -> Bool {
+  places.any(place => @at(place).closure is some(closed) and closed.is_open_ended())
 }
 
 pub fn winds_at(place: Place, courses: [Course]) -> List<Winds> {

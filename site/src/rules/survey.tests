@@ -1,6 +1,6 @@
 import ./closure { Closure }
 import ./course { Shift }
-import ./samples { exposure_to, westward }
+import ./samples { closed_until, exposure_to, westward }
 
 fn survey_along(y: Int, error: Int, limits: Limits = Limits {}) -> Survey {
   courses = Shift.all.map(shift => Course(westward(y), shift, error))
@@ -44,4 +44,9 @@ test "no minute's wind is at the limit outside a closure, on a track that's bent
       expect exposure.is_closed_at(minute)
     }
   }
+}
+
+test "the forecast ends in the storm if any one place is closed in its last hour" {
+  expect not closed_until(places.map(place => (place, 95))).ends_in_storm()
+  for place in places { expect closed_until([(place, 96)]).ends_in_storm() }
 }
