@@ -99,6 +99,9 @@ are claims of `Plan` in site/src/rules/plan.stet.
 - **A district's lines** run to each of its piers and depots (islands.stet).
 - **A track,** however it's edited, keeps its waypoints in order of time and spans the forecast
   (track.stet).
+- **A chief's own storm.** The page only loads a ready-made storm after a yes, or after finding that
+  the saved track is a ready-made one (site/src/app.stet). That the question is worded and answered as
+  above is only tested.
 
 The proofs are about calls that return. They don't show that the code never panics, or that anything
 but the search ends.

@@ -1,17 +1,25 @@
+import widgets/dialog
 import widgets/shortcuts
 import widgets/tooltips { Tooltips }
 import ./chart/chart { Chart }
 import ./commands { commands, run }
+import ./editing
 import ./header { Header }
 import ./panels/panels { Panels }
+import ./session
 import ./transport { Transport }
+
+// A chief's own storm is never replaced without a yes.
+claim before editing.load(_) {
+  session.has_own_storm returned false or dialog.confirm returned true
+}
 
 view Page() {
   var listener = shortcuts.Listener()
 
   <div
     class="app dark"
-    on.keydown={if @listener.press(event, commands) is some(shortcut) { run(shortcut) }}
+    on.keydown={if @listener.press(event, commands()) is some(shortcut) { run(shortcut) }}
   >
     <Header/>
     <main>
@@ -21,6 +29,7 @@ view Page() {
       </section>
       <Panels/>
     </main>
+    <dialog.ConfirmDialog/>
     <Tooltips/>
   </div>
 }

@@ -1,10 +1,11 @@
 // The page's title, and the controls that act on the whole drill.
 import browser
 import icons { Icon }
+import widgets/dialog
 import ./briefing { briefing }
 import ./editing
 import ./help { Help }
-import ./rules/scenarios { Scenario }
+import ./rules/scenarios { Scenario, scenario_of }
 import ./session
 
 pub view Header() {
@@ -38,13 +39,24 @@ view Tool(label: Str, children: view(), ...button) {
   <button class="ghost icon" aria-label={label} data-tip={label} ...>children()</button>
 }
 
+action ask_to_load(scenario: Scenario) {
+  skip if running
+
+  if session.has_own_storm() {
+    agrees = await dialog.confirm("Replace your own storm?", accept: "Replace", decline: "Keep")
+    if not agrees { return }
+  }
+
+  editing.load(scenario)
+}
+
 view ScenarioPicker() {
-  live current = Scenario.all.first_where(scenario => scenario.track() == session.drill.track)
+  live current = scenario_of(session.drill.track)
 
   <select
     aria-label="Storm"
     value={@current}
-    on.change={if value is some(scenario) { editing.load(scenario) }}
+    on.change={if value is some(scenario) { ask_to_load(scenario) }}
   >
     if @current is none { <option value="">"Your own storm"</option> }
     for scenario in Scenario.all { <option value={scenario.name}>{scenario.label}</option> }

@@ -38,7 +38,7 @@ pub view Help(on.close) {
     </ul>
     <h3>"Keys"</h3>
     <p>"Tab to any handle, and move it with the arrow keys. Hold Shift to go further."</p>
-    <shortcuts.Sheet commands={commands}/>
+    <shortcuts.Sheet commands={commands()}/>
     <footer>
       <small>
         "The islands and the wind model are made up. This is for drills, and never for a real storm."

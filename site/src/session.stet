@@ -2,7 +2,7 @@
 import storage
 import extra/undo
 import ./rules/plan { Drill, Plan }
-import ./rules/scenarios { Scenario }
+import ./rules/scenarios { Scenario, scenario_of }
 
 live saved = storage.slot(
   "drill",
@@ -19,6 +19,15 @@ pub live plan = Plan(@drill)
 pub live has_draft = @draft is not none
 pub live can_undo = @history.can_undo()
 pub live can_redo = @history.can_redo()
+
+// In the middle of a drag, the storm that's shown and the one that's saved can each be the chief's.
+pub fn has_own_storm() -> Bool {
+  claim if not result {
+    Scenario.all.any(scenario => scenario.track() == @saved.value.track)
+  }
+
+  scenario_of(@drill.track) is none or scenario_of(@saved.value.track) is none
+}
 
 // Shows what a change to the saved drill would do, in place of any earlier draft.
 pub fn preview(change: fn(edit Drill)) {

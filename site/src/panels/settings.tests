@@ -79,6 +79,7 @@ test "another storm keeps the chief's limits, and can be undone" {
   expect tab.value("Storm") == ""
   tab.type("Ferries", "45")
   tab.type("Storm", "Stalling in the south")
+  tab.click("Replace")
   expect tab.count(css(".waypoint")) == 6 and tab.value("Ferries") == "45"
   tab.click("Undo")
   expect saved_drill(tab).track == westward(400) and tab.value("Storm") == ""

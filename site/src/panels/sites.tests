@@ -122,6 +122,7 @@ test "choosing the recommended site goes back to following the recommendation" {
   tab.click("Emba wharf")
   tab.click("Galang works")
   tab.type("Storm", "Turning north")
+  tab.click("Replace")
   expect tab.texts(css(".site b"))[1..].has("Galang works")
   expect tab.count(css(".shown.best")) == 1
 }

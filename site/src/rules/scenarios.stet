@@ -43,6 +43,13 @@ pub fn Scenario.track(self) -> Track {
   })
 }
 
+// The ready-made storm that has just this track. Any other track is a chief's own.
+pub fn scenario_of(track: Track) -> Scenario? {
+  claim (result is none) == Scenario.all.all(scenario => scenario.track() != track)
+
+  Scenario.all.first_where(scenario => scenario.track() == track)
+}
+
 fn at(hour: Hour, x: Int, y: Int, strength: Strength, radii: [Radius; 4]) -> Waypoint {
   Waypoint { hour, x, y, strength, radii }
 }
