@@ -1,5 +1,5 @@
-import test_tabs { css, open_tab }
-import ./steps { open_westward }
+import test_tabs { BoundingBox, BrowserTab, css, open_tab }
+import ./steps { is_inside, open_westward }
 
 with test_tabs
 
@@ -40,6 +40,19 @@ test "every panel fits a phone" {
     expect not tab.overflows_horizontally(css("html"))
     expect not tab.overflows_horizontally(css(".panel, .timetable"))
   }
+}
+
+fn expect_stage_in_view(tab: BrowserTab, width: Int, height: Int) {
+  tab.resize(width, height)
+  window = BoundingBox { x: 0.0, y: 0.0, width: F64(width), height: F64(height) }
+  parts = tab.bounding_boxes(css("#chart, #timeline, .timing, .scrubber"))
+  expect parts.size == 8
+  for part in parts { expect is_inside(part, window) }
+}
+
+test "on a laptop, the chart, the timeline and the time slider show whole" {
+  (width, height) = each((1280, 720), (1366, 768))
+  expect_stage_in_view(open_tab("/"), width, height)
 }
 
 test "clicking and typing at random never breaks the page" {

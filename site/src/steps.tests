@@ -1,6 +1,6 @@
 // Steps that the page tests share.
 import json
-import test_tabs { BrowserTab, css, open_blank_tab }
+import test_tabs { BoundingBox, BrowserTab, css, open_blank_tab }
 import ./rules/plan { Drill }
 import ./rules/samples { westward }
 
@@ -30,4 +30,11 @@ pub fn pull(tab: BrowserTab, from: (Int, Int), to: (Int, Int)) {
 pub fn drag_on_chart(tab: BrowserTab, from: (Int, Int), to: (Int, Int)) {
   pull(tab, from, to)
   tab.pointer_up()
+}
+
+pub fn is_inside(inner: BoundingBox, outer: BoundingBox) -> Bool {
+  outer.x <= inner.x
+    and inner.x + inner.width <= outer.x + outer.width
+    and outer.y <= inner.y
+    and inner.y + inner.height <= outer.y + outer.height
 }
