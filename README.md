@@ -23,6 +23,8 @@ Chromium. Running it needs Node 22.15 or later.
   limits, and sliders that also reach a diamond that's off the chart.
 - Handles take the arrow keys too. Edits can be undone, the drill is kept in the browser, and the
   plan can be downloaded as a briefing.
+- In a window of 1000 by 600 or more, the chart, the timeline and the time slider show whole, without
+  scrolling. In a low one, the legend moves beside the chart.
 
 ## The rules
 

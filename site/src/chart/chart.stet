@@ -8,23 +8,27 @@ import ./legend { Legend }
 import ./weather
 
 pub view Chart() {
-  <Zoomable class="frame" label="Chart" most={4.0}>
-    <svg
-      id="chart"
-      viewBox="0 0 {chart_width} {chart_height}"
-      role="group"
-      aria-label="Chart of the islands"
-    >
-      <land.Sea/>
-      <weather.Swath/>
-      <land.Land/>
-      <weather.Tracks/>
-      <weather.Winds/>
-      <crews.Routes/>
-      <land.Labels/>
-      <crews.Crews/>
-      <Handles/>
-    </svg>
-  </Zoomable>
-  <Legend/>
+  <div class="chart">
+    <div class="room">
+      <Zoomable class="frame" label="Chart" most={4.0} fills={true}>
+        <svg
+          id="chart"
+          viewBox="0 0 {chart_width} {chart_height}"
+          role="group"
+          aria-label="Chart of the islands"
+        >
+          <land.Sea/>
+          <weather.Swath/>
+          <land.Land/>
+          <weather.Tracks/>
+          <weather.Winds/>
+          <crews.Routes/>
+          <land.Labels/>
+          <crews.Crews/>
+          <Handles/>
+        </svg>
+      </Zoomable>
+    </div>
+    <Legend/>
+  </div>
 }

@@ -36,7 +36,3 @@ aside :global([role="tablist"]) { flex: none; padding: 0 1rem; }
   letter-spacing: 0.06em;
   text-transform: uppercase;
 }
-
-@media (min-width: 1000px) {
-  aside { height: calc(100dvh - 4.4rem); min-height: 100%; }
-}
