@@ -1,5 +1,5 @@
-import test_tabs { css }
-import ./steps { drag_on_chart, open_westward, saved_drill }
+import test_tabs { css, open_tab }
+import ./steps { drag_on_chart, is_inside, open_westward, saved_drill }
 
 with test_tabs
 
@@ -43,4 +43,11 @@ test "an interrupted touch on a timing handle changes nothing" {
   tab.cancel_touch()
   expect tab.texts(css(".waypoint .caption"))[1] == "Wed 00:00"
   expect saved_drill(tab).track.waypoints[1].hour == 48
+}
+
+test "the super typhoon's strongest wind is labeled inside the timeline" {
+  tab = open_tab("/")
+  tab.type("Storm", "Super typhoon")
+  label = tab.bounding_box(css(".timing small", text: "280 km/h"))
+  expect is_inside(label, tab.bounding_box(css("#timeline")))
 }
