@@ -1,5 +1,7 @@
 import test_tabs { css, open_tab }
-import ./steps { drag_on_chart, is_inside, open_westward, saved_drill }
+import ./rules/plan { Drill }
+import ./rules/track { Track, strongest, weakest }
+import ./steps { drag_on_chart, is_inside, open_drill, open_westward, saved_drill }
 
 with test_tabs
 
@@ -50,4 +52,23 @@ test "the super typhoon's strongest wind is labeled inside the timeline" {
   tab.type("Storm", "Super typhoon")
   label = tab.bounding_box(css(".timing small", text: "280 km/h"))
   expect is_inside(label, tab.bounding_box(css("#timeline")))
+}
+
+test "a waypoint of any hour and strength is labeled inside the timeline" {
+  set_time_limit(120s)
+  for strength in weakest..=strongest by 10 {
+    inner = 3 + (strength - weakest) / 10 % 8
+    hours = [0, inner, inner + 8, 48, 88 - inner, 96 - inner, 96]
+    track = Track(hours.map(hour => Waypoint { hour, x: 600, y: 400, strength, radii: [100; 4] }))
+    tab = open_drill(Drill { track, error: 0 })
+    for width in [1280, 610] {
+      tab.resize(width, 720)
+      (timeline, labels) =
+        (tab.bounding_box(css("#timeline")), tab.bounding_boxes(css(".timing small")))
+      expect labels.size == hours.size
+      expect labels.filter(label => not is_inside(label, timeline)) == []
+    }
+
+    tab.close()
+  }
 }

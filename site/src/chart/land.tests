@@ -1,4 +1,5 @@
 import test_tabs { BoundingBox, BrowserTab, css, open_tab }
+import ../rules/scenarios { Scenario }
 
 with test_tabs
 
@@ -18,5 +19,24 @@ test "on a laptop, no handle is over Faro's time or Nuvo's name" {
     tab.resize(width, height)
     label = tab.bounding_box(css(words))
     expect marks(tab).filter(mark => mark.overlaps(label)) == []
+  }
+}
+
+test "as a ready-made storm opens, each district's name and time is clear of all else" {
+  tab = open_tab("/")
+  tab.type("Storm", Scenario.all[each(0..Scenario.all.size)].label)
+  for (width, height) in [(1280, 720), (1366, 768), (1920, 1080)] {
+    tab.resize(width, height)
+    words = tab.texts(css(".label text:not(:empty)"))
+    labels = tab.bounding_boxes(css(".label text:not(:empty)"))
+    others = marks(tab) + labels
+    expect labels.size == words.size and labels.size > District.all.size
+
+    var covered = List<Text>()
+    for i, label in labels {
+      if others.any(other => other != label and other.overlaps(label)) { covered.push(words[i]) }
+    }
+
+    expect covered == []
   }
 }
