@@ -49,8 +49,10 @@ svg { position: absolute; width: 100%; height: 100%; overflow: visible; }
   pointer-events: none;
 }
 
-.timing.early small { left: 0; }
-.timing.late small { right: 0; }
+/* Near an edge, a label goes on the inner side of its handle. */
+.timing.early small { left: 50%; }
+.timing.late small { right: 50%; }
+.timing.high small { top: 125%; bottom: auto; }
 
 @media (max-width: 600px) {
   .timing:not(.chosen) small { display: none; }

@@ -46,8 +46,9 @@ view TimingKnob(index: Size, waypoint: Waypoint) {
   <button
     class="plain timing"
     class.chosen={index == editing.chosen}
-    class.early={waypoint.hour == 0}
-    class.late={waypoint.hour == forecast_hours}
+    class.early={waypoint.hour < 12}
+    class.late={waypoint.hour > forecast_hours - 12}
+    class.high={waypoint.strength > 220}
     style.left="{across(waypoint.hour)}%"
     style.top="{down(waypoint.strength)}%"
     aria-label="Timing and strength of {editing.letter(index)}"

@@ -23,9 +23,10 @@ pub view Chart() {
           <weather.Tracks/>
           <weather.Winds/>
           <crews.Routes/>
-          <land.Labels/>
+          <land.Depots/>
           <crews.Crews/>
           <Handles/>
+          <land.Labels/>
         </svg>
       </Zoomable>
     </div>

@@ -1,7 +1,7 @@
 // The sea, the islands and the places on them, each colored by whether it's open.
 import ../inspection
 import ../playback
-import ../rules/geometry { Point, chart_height, chart_width }
+import ../rules/geometry { Point, chart_height, chart_width, point }
 import ../rules/islands { Depot, District, Ferry, Place }
 import ../session
 import ../status { Status, closure_text, next_change, status_at }
@@ -48,19 +48,39 @@ pub view Land() {
   }
 }
 
-// These are drawn over the storm, so that they can be read through it.
+// Where a district's name and time go, from its town. Some stand aside from where a ready-made
+// storm opens with a handle or a crew.
+fn label_offsets(district: District) -> (Point, Point) {
+  match district {
+    :faro => (point(0, -10), point(-20, 21))
+    :hinala => (point(0, -10), point(0, 29))
+    :mirra => (point(0, -10), point(0, 26))
+    :nuvo => (point(0, 24), point(0, 43))
+    :pandi => (point(0, -19), point(0, 21))
+    else => (point(0, -10), point(0, 21))
+  }
+}
+
+// These are drawn over all else, so that they can always be read. A pointer goes through them.
 pub view Labels() {
   for district in District.all {
     place = Place.district(district)
+    (name, time) = label_offsets(district)
     <g
       class="label is-{status_of(place).name}"
       data-place={district.name}
       transform="translate({district.town.x} {district.town.y})"
     >
-      <text class="name" y="-10">{district.label}</text>
-      <text class="time" y="21">{next_change(session.plan.survey.at(place), playback.minute)}</text>
+      <text class="name" x={name.x} y={name.y}>{district.label}</text>
+      <text class="time" x={time.x} y={time.y}>
+        {next_change(session.plan.survey.at(place), playback.minute)}
+      </text>
     </g>
   }
+}
+
+// These are drawn over the storm, so that they can be read through it.
+pub view Depots() {
   for depot in Depot.all { <DepotMark depot={depot}/> }
 }
 

@@ -1,5 +1,6 @@
 import test_tabs { BoundingBox, BrowserTab, css, open_tab }
 import ../rules/scenarios { Scenario }
+import ../steps { drag_on_chart, saved_drill }
 
 with test_tabs
 
@@ -39,4 +40,13 @@ test "as a ready-made storm opens, each district's name and time is clear of all
 
     expect covered == []
   }
+}
+
+test "a handle that's moved to a district's name is drawn under it, and can still be grabbed" {
+  tab = open_tab("/")
+  drag_on_chart(tab, (750, 462), (900, 132))
+  expect tab.count(css(".label ~ :not(.label)")) == 0
+  drag_on_chart(tab, (900, 132), (800, 300))
+  moved = saved_drill(tab).track.waypoints[2]
+  expect (moved.x, moved.y) == (800, 300)
 }
