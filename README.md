@@ -24,7 +24,7 @@ Chromium. Running it needs Node 22.15 or later.
 - Handles take the arrow keys too. Edits can be undone, the drill is kept in the browser, and the
   plan can be downloaded as a briefing.
 - In a window of 1000 by 600 or more, the chart, the timeline and the time slider show whole, without
-  scrolling. In a low one, the legend moves beside the chart.
+  scrolling. In a wide, low one, the legend moves beside the chart.
 - District names and times are drawn over the handles, which can be grabbed through them. As a
   ready-made storm opens, they're clear of the handles altogether.
 

@@ -26,7 +26,7 @@ main { display: grid; gap: 0.9rem; }
   .stage { display: flex; flex-direction: column; align-self: start; max-height: 100%; }
 }
 
-/* In a low window, the legend is beside the chart. */
-@media (min-width: 1000px) and (max-height: 820px) and (min-aspect-ratio: 7 / 4) {
+/* In a wide, low window, the legend is beside the chart. */
+@media (min-width: 1250px) and (max-height: 780px) {
   main { --stage: calc((100dvh - 15.2rem) * 1.5 + 7.2rem); }
 }

@@ -58,16 +58,15 @@ test "on a laptop, the chart, the timeline and the time slider show whole" {
 test "in any wide window, they show whole, and the chart keeps its shape and isn't cut off" {
   set_time_limit(120s)
   tab = open_tab("/")
-  for width in [1000, 1024, 1100, 1199, 1200, 1280, 1366, 1440, 1536, 1920, 2560] {
-    for height in [600, 640, 680, 720, 768, 800, 820, 821, 864, 900, 1080, 1440] {
-      expect_stage_in_view(tab, width, height)
-      (chart, legend) = (tab.bounding_box(css("#chart")), tab.bounding_box(css(".legend")))
-      expect (chart.width / chart.height).is_near(1.5, 0.01)
-        and chart.height > 0.35 * F64(min(width, height))
-      expect is_inside(chart, tab.bounding_box(css(".stage")))
-      expect not chart.overlaps(legend)
-        and not chart.overlaps(tab.bounding_box(css(".time:has(#timeline)")))
-    }
+  width = each(1000, 1024, 1100, 1199, 1200, 1250, 1280, 1366, 1440, 1536, 1920, 2560)
+  for height in [600, 640, 680, 720, 768, 780, 781, 800, 820, 821, 864, 900, 1080, 1440] {
+    expect_stage_in_view(tab, width, height)
+    (chart, legend) = (tab.bounding_box(css("#chart")), tab.bounding_box(css(".legend")))
+    expect (chart.width / chart.height).is_near(1.5, 0.01)
+      and chart.height > 0.35 * F64(min(width, height))
+    expect is_inside(chart, tab.bounding_box(css(".stage")))
+    expect not chart.overlaps(legend)
+      and not chart.overlaps(tab.bounding_box(css(".time:has(#timeline)")))
   }
 }
 

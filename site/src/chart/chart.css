@@ -17,7 +17,7 @@
 .frame { overflow: visible; }
 .frame :global(.zoomable-buttons) { top: calc(100% + 0.15rem); bottom: auto; }
 
-@media (min-width: 1000px) and (max-height: 820px) and (min-aspect-ratio: 7 / 4) {
+@media (min-width: 1250px) and (max-height: 780px) {
   .chart { display: grid; grid-template: minmax(0, 1fr) / minmax(0, 1fr) 7.2rem; }
   .room { width: 100%; max-height: 100%; }
   .frame :global(.zoomable-buttons) { inset: auto auto 0.3rem calc(100% + 0.2rem); }

@@ -20,6 +20,6 @@ i { flex: none; width: 12px; height: 12px; }
 .ferries { border: 1.5px dashed var(--ferry-limit); }
 .depot { background: var(--tone); clip-path: polygon(0 100%, 0 38%, 50% 0, 100% 38%, 100% 100%); }
 
-@media (min-width: 1000px) and (max-height: 820px) and (min-aspect-ratio: 7 / 4) {
+@media (min-width: 1250px) and (max-height: 780px) {
   .legend { flex-flow: column; gap: 0.5rem; padding: 0.8rem 0.3rem 2.5rem 0.5rem; line-height: 1.2; }
 }
