@@ -34,6 +34,21 @@ test "a lopsided storm's worst track isn't the nearest one" {
   expect gale_at == [true, false]
 }
 
+test "a storm that's growing fast is taken at its widest in each step" {
+  // By Wed 03:00 the eyes lie along x = 570, and gales reach 320 km, which is 16 more than a step
+  // ago.
+  track = Track([(0, 30), (48, 30), (51, 320), (96, 320)].map(((hour, radius)) => Waypoint {
+    hour,
+    x: 1080 - 10 * hour,
+    y: 400,
+    strength: 220,
+    radii: [radius; 4],
+  }))
+
+  winds = winds_between(track, 80, [Spot { center: point(252, 430) }])
+  expect winds[51 * steps_per_hour - 2] < 60 <= winds[51 * steps_per_hour - 1]
+}
+
 test "with no error, there's nothing between the tracks" (stops: Stops, place: Place) {
   expect winds_between(track_of(stops), 0, place.spots()).all(wind => wind == 0)
 }
