@@ -19,14 +19,16 @@ Chromium. Running it needs Node 22.15 or later.
 - On the timeline, drag a waypoint sideways for its timing, and up or down for its strength.
 - Press Play to watch the islands close and the crews follow the storm in.
 - **Staging** ranks the depots and lists each journey. **Closing times** has every place, and a
-  click on one shows its wind on each track. **Storm and limits** has the forecast error, the wind
-  limits, and sliders that also reach a diamond that's off the chart.
+  click on one shows its wind on each of the five tracks, and the most on any track. **Storm and
+  limits** has the forecast error, the wind limits, and sliders that also reach a diamond that's off
+  the chart.
 - Handles take the arrow keys too. Edits can be undone, the drill is kept in the browser, and the
   plan can be downloaded as a briefing.
 - In a window of 1000 by 600 or more, the chart, the timeline and the time slider show whole, without
   scrolling. In a wide, low one, the legend moves beside the chart.
 - District names and times are drawn over the handles, which can be grabbed through them. As a
-  ready-made storm opens, they're clear of the handles altogether.
+  ready-made storm opens, they're clear of the handles altogether, except on a phone, whose handles
+  are larger.
 
 ## The rules
 
@@ -59,10 +61,10 @@ The brief leaves the rest open, and this is what was decided.
   limit's wind.
 - The tracks between the five err in the same way, and by about as much. On the ready-made storms,
   each time is within an hour of that for 41 evenly spaced tracks at 80 km a day, and of that for the
-  five alone at 25. Against the wind itself, most times are safe by an hour at most, and a few by up
-  to three. The exceptions are districts that a storm only grazes: Jari closes on "Stalling in the
-  south" at 25 km a day, and Aluna on "Turning north" at 80, without quite getting the limit's wind,
-  and there Lomi is closed 22 hours too long.
+  five alone at 25. Measured by hand against the wind itself, most times err by an hour at most, and a
+  few by up to three. The exceptions are districts that a storm only grazes. Jari closes on "Stalling
+  in the south" at 25 km a day, and Aluna on "Turning north" at 80, without quite getting the limit's
+  wind. In that last drill, Lomi is closed 22 hours too long.
 - The hardest-hit lines are those of the three districts whose wind goes furthest, for longest, over
   their poles' rating, added up over the five tracks.
 - A crew sets out once its line's worst wind has passed. It never races the storm: it only takes a
