@@ -35,13 +35,18 @@ Chromium. Running it needs Node 22.15 or later.
 1. Closing times round earlier and reopening times round later, to whole hours.
 2. A staging site is recommended only if it stays below the wind limit on every tested track.
 3. No journey uses a closed ferry.
+4. A district's power is only called back when its stints add up to exactly its work, and never before
+   the last of them ends.
+5. Each crew's orders can be followed: it does one thing at a time, starts each where the last left it,
+   and never works more than 12 hours between rests.
+6. No crew travels, waits, works or rests in a place while it's closed.
 
 The brief leaves the rest open, and this is what was decided.
 
-- The forecast is 96 hours long, and nothing is known after it. No journey runs past its end, and a
-  place that's windy in its last hour reopens "Fri or later". Whenever one does, the verdict on the
-  page and in the briefing ends by saying that the storm is still over the islands. That changes no
-  ranking.
+- The forecast is 96 hours long, and nothing is known after it. No journey that ranks a site runs past
+  its end, and a place that's windy in its last hour reopens "Fri or later". Whenever one does, the
+  verdict on the page and in the briefing ends by saying that the storm is still over the islands. That
+  changes no ranking.
 - Five tracks are drawn and played: the forecast, and two to each side that stray further each day.
   Every track from far left to far right is tested, whatever share of the error it's shifted by.
   Closing times, safe sites, journeys, a place's peak wind and the hour when a line's worst wind has
@@ -75,7 +80,36 @@ The brief leaves the rest open, and this is what was decided.
   two, so the recommended site may not reach it when another site does.
 - There's one saved drill. If its track isn't a ready-made one, choosing a ready-made storm asks
   first. Keep, or Escape, changes nothing. Replace loads the track, and Undo brings the old one back.
-  The forecast error and the limits stay as they are.
+  The forecast error, the limits and the number of crews stay as they are.
+
+### Repairs
+
+Repairs are planned from the recommended site, for 3 to 12 crews. A new drill has 6, and so does one
+that was saved before there were repairs.
+
+- A district needs one crew-hour for each 30 km/h over its poles' rating for an hour, averaged over the
+  five tracks, with the total rounded up. Crews can share a district.
+- Crews 1 to 3 first make the Staging tab's journeys, worst line first, and each takes a stint there. A
+  crew whose line is out of reach skips this.
+- Then stints are handed out one at a time, to the crew and district that can start soonest. A tie goes
+  to least travel, then most work still to hand out, then the district's name, then the lowest crew.
+- A crew sets out from wherever it is, once it's free and that district's worst wind has passed. Its
+  journey keeps the rules above.
+- A stint lasts until the district has no work left to hand out, the crew is due a rest, or the plan
+  ends. After every 12 hours of work, a crew rests for 8 where it is. Travel and waiting are neither.
+- An extra crew never makes things worse. Of the plans for 3 crews up to the chief's number, the one
+  that's used has least work left, then the soonest finish, then the most crews. A crew with no stint
+  stands by.
+- The plan ends at Sun 24:00, or at Fri 00:00 if any place reopens "Fri or later". If a stint or a
+  journey runs past the forecast, the headline says that it assumes calm.
+
+The owner's words leave these open, and this is what was decided.
+
+- A plan finishes when its last stint ends, even if work is left.
+- No crew is sent where it would arrive just as the plan ends, even on a Staging tab's journey.
+- A crew that's due a rest after its last stint still has it in its orders, up to the plan's end. A rest
+  that runs past the forecast doesn't make the headline assume calm.
+- Unfinished districts are listed by name, however much is left in each.
 
 ## What's proved
 
