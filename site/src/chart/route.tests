@@ -5,7 +5,7 @@ import ../rules/samples { closed_until }
 // It drives to Emba from 10 to 11, waits, and crosses to Corvo from 20 to 24.
 fn emba_to_corvo() -> Journey {
   survey = closed_until([(:ferry(:corvo_emba), 20)])
-  fastest(links, survey, :depot(:emba_wharf), 10, :district(:corvo)) else panic("there's a way")
+  fastest(links, survey, :depot(:emba_wharf), 10, 96, :district(:corvo)) else panic("there's a way")
 }
 
 test "a route takes a ferry's piers in the order that it sails" {

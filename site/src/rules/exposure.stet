@@ -1,5 +1,5 @@
 // What one place goes through on all of the tested tracks together.
-import ./clock { Hour, Minute, forecast_hours, step_count, steps_per_hour }
+import ./clock { Hour, Minute, WeekHour, forecast_hours, step_count, steps_per_hour }
 import ./closure { Closure, Winds, closure_of, covers, is_tight }
 import ./course { Shift }
 
@@ -61,7 +61,7 @@ pub fn Exposure.stays_open(self) -> Bool {
 
 // The hour from which the place is open for the rest of the forecast.
 pub fn Exposure.clear_from(self) -> Hour {
-  claim every hour: Hour { @is_calm(hour, forecast_hours) == (hour >= result) }
+  claim every hour: WeekHour { @is_calm(hour, forecast_hours) == (hour >= result) }
 
   @closure?.reopens else 0
 }

@@ -1,7 +1,7 @@
-// How a crew gets from a depot to a district. Crews follow the storm and never race it, so they
-// only use a place once it has reopened for good. Nothing is known after the forecast ends, so no
-// journey runs past that.
-import ./clock { Hour, forecast_hours }
+// How a crew gets to a district. Crews follow the storm and never race it, so they only use a place
+// once it has reopened for good. Nothing is known after the forecast ends, so a deadline that's
+// later than that assumes calm.
+import ./clock { Hour, WeekHour, forecast_hours }
 import ./islands { Depot, Ferry, Island, Place, roads }
 import ./survey { Survey }
 
@@ -61,12 +61,13 @@ fn all_links() -> List<Link> {
   found
 }
 
-pub data Leg { link: Link, departs: Hour, arrives: Hour } where arrives == departs + link.hours
+pub data Leg { link: Link, departs: WeekHour, arrives: WeekHour }
+  where arrives == departs + link.hours
 
 // Each leg starts where the one before it ended, and no sooner.
 pub type Journey {
   pub readonly start: Place,
-  pub readonly ready: Hour,
+  pub readonly ready: WeekHour,
   pub readonly legs: List<Leg>,
 }
   claim every i, leg in @legs {
@@ -82,7 +83,7 @@ spec fn Journey.hour_after(self, count: Int) -> Int {
 }
 
 pub fn Journey.end(self) -> Place { @legs.last()?.link.to else @start }
-pub fn Journey.arrives(self) -> Hour { @legs.last()?.arrives else @ready }
+pub fn Journey.arrives(self) -> WeekHour { @legs.last()?.arrives else @ready }
 pub fn Journey.travel_hours(self) -> Int { @legs.sum(leg => Int(leg.link.hours)) }
 
 fn Journey.then(self, leg: Leg) -> Journey {
@@ -93,30 +94,32 @@ fn Journey.then(self, leg: Leg) -> Journey {
 
 // From this hour until the forecast ends, no tested track brings the limit's wind to the link's
 // ferry or to either of its ends. So it's safe to wait there afterward, too.
-pub spec fn is_safe(link: Link, hour: Hour, survey: Survey) -> Bool {
+pub spec fn is_safe(link: Link, hour: WeekHour, survey: Survey) -> Bool {
   survey.at(link.from).is_calm(hour, forecast_hours)
     and survey.at(link.to).is_calm(hour, forecast_hours)
     and (if link.ferry is some(ferry) { survey.at(:ferry(ferry)).is_calm(hour, forecast_hours) })
 }
 
-// The journey leaves `start` no sooner than `ready`, and every leg is a safe one in the network.
+// The journey leaves `start` no sooner than `ready`, and every leg is a safe one in the network
+// that's over by the deadline.
 pub spec fn Journey.is_allowed(
   self,
   network: [Link],
   survey: Survey,
   start: Place,
-  ready: Hour,
+  ready: WeekHour,
+  deadline: WeekHour,
 ) -> Bool {
   @start == start
     and @ready == ready
     and (every leg in @legs {
-      network.has(leg.link) and is_safe(leg.link, leg.departs, survey)
+      network.has(leg.link) and is_safe(leg.link, leg.departs, survey) and leg.arrives <= deadline
     })
 }
 
 // The hour from which a link's ferry and both of its ends are open for good.
 fn opens(link: Link, survey: Survey) -> Hour {
-  claim every hour: Hour { is_safe(link, hour, survey) == (hour >= result) }
+  claim every hour: WeekHour { is_safe(link, hour, survey) == (hour >= result) }
 
   ends = max(survey.at(link.from).clear_from(), survey.at(link.to).clear_from())
   ferry = link.ferry else return ends
@@ -130,14 +133,15 @@ pub spec fn is_fastest(
   network: [Link],
   survey: Survey,
   start: Place,
-  ready: Hour,
+  ready: WeekHour,
+  deadline: WeekHour,
   end: Place,
 ) -> Bool {
   (if found is some(journey) {
-    journey.end() == end and journey.is_allowed(network, survey, start, ready)
+    journey.end() == end and journey.is_allowed(network, survey, start, ready, deadline)
   })
     and (every other: Journey {
-      if other.end() == end and other.is_allowed(network, survey, start, ready) {
+      if other.end() == end and other.is_allowed(network, survey, start, ready, deadline) {
         found is some(journey)
           and journey.arrives() <= other.arrives()
           and (if journey.arrives() == other.arrives() {
@@ -151,38 +155,48 @@ spec fn hours_on_the_way(legs: [Leg]) -> Int { legs.sum(leg => Int(leg.link.hour
 
 // Getting to a stop later but with less travel is better if the crew has to wait there anyway. So
 // the search keeps a journey unless another is as soon and as short, and goes on from each in turn.
-pub fn fastest(network: [Link], survey: Survey, start: Place, ready: Hour, end: Place) -> Journey? {
-  claim is_fastest(result, network, survey, start, ready, end)
+pub fn fastest(
+  network: [Link],
+  survey: Survey,
+  start: Place,
+  ready: WeekHour,
+  deadline: WeekHour,
+  end: Place,
+) -> Journey? {
+  claim is_fastest(result, network, survey, start, ready, deadline, end)
   claim terminates
 
   var kept: List<Journey> = [Journey { start, ready, legs: [] }]
-  for hour in ready..=forecast_hours {
+  for hour in ready..=deadline {
     invariant is_matched(kept, start, ready, 0)
-    invariant every journey in kept { journey.is_allowed(network, survey, start, ready) }
+    invariant every journey in kept { journey.is_allowed(network, survey, start, ready, deadline) }
     invariant every journey in kept {
-      if journey.arrives() < hour { is_followed_up(journey, kept, network, survey) }
+      if journey.arrives() < hour { is_followed_up(journey, kept, network, survey, deadline) }
     }
 
     due = kept.filter(journey => journey.arrives() == hour)
     for at, so_far in due {
       invariant is_matched(kept, start, ready, 0)
-      invariant every journey in kept { journey.is_allowed(network, survey, start, ready) }
+      invariant every journey in kept {
+        journey.is_allowed(network, survey, start, ready, deadline)
+      }
+
       invariant every journey in kept {
         journey.arrives() > hour
           or due[at..].has(journey)
-          or is_followed_up(journey, kept, network, survey)
+          or is_followed_up(journey, kept, network, survey, deadline)
       }
 
-      follow_up(so_far, edit kept, network, survey)
+      follow_up(so_far, edit kept, network, survey, deadline)
     }
   }
 
   prove every other: Journey {
-    if other.is_allowed(network, survey, start, ready) {
+    if other.is_allowed(network, survey, start, ready, deadline) {
       is_matched(kept, other.end(), other.arrives(), hours_on_the_way(other.legs))
     }
   } by {
-    keeps_up_with(other, other.legs.size, kept, network, survey)
+    keeps_up_with(other, other.legs.size, kept, network, survey, deadline)
   }
 
   kept
@@ -191,23 +205,30 @@ pub fn fastest(network: [Link], survey: Survey, start: Place, ready: Hour, end: 
 }
 
 // Adds each way to go on from a journey by one link, unless it's matched already.
-fn follow_up(so_far: Journey, edit kept: List<Journey>, network: [Link], survey: Survey) {
-  claim is_followed_up(so_far, kept, network, survey)
-  claim only_adds(old kept, kept, so_far, network, survey)
+fn follow_up(
+  so_far: Journey,
+  edit kept: List<Journey>,
+  network: [Link],
+  survey: Survey,
+  deadline: WeekHour,
+) {
+  claim is_followed_up(so_far, kept, network, survey, deadline)
+  claim only_adds(old kept, kept, so_far, network, survey, deadline)
   claim every journey: Journey {
-    if is_followed_up(journey, old kept, network, survey) {
-      is_followed_up(journey, kept, network, survey)
+    if is_followed_up(journey, old kept, network, survey, deadline) {
+      is_followed_up(journey, kept, network, survey, deadline)
     }
   }
 
   here = so_far.end()
   for at, link in network {
-    invariant is_followed_up(so_far, kept, network[..at], survey)
-    invariant only_adds(old kept, kept, so_far, network, survey)
+    invariant is_followed_up(so_far, kept, network[..at], survey, deadline)
+    invariant only_adds(old kept, kept, so_far, network, survey, deadline)
 
     if link.from != here { continue }
     departs = max(so_far.arrives(), opens(link, survey))
-    arrives = Hour.of(departs + link.hours) else continue
+    arrives = departs + link.hours
+    if arrives > deadline { continue }
     next = so_far.then(Leg { link, departs, arrives })
     if not kept.any(journey => journey.matches(next)) { kept.push(next) }
   }
@@ -226,13 +247,14 @@ spec fn only_adds(
   so_far: Journey,
   network: [Link],
   survey: Survey,
+  deadline: WeekHour,
 ) -> Bool {
   before.size <= after.size
     and after[..before.size] == before
     and (every added in after[before.size..] {
       added.arrives() > so_far.arrives()
-        and (if so_far.is_allowed(network, survey, so_far.start, so_far.ready) {
-          added.is_allowed(network, survey, so_far.start, so_far.ready)
+        and (if so_far.is_allowed(network, survey, so_far.start, so_far.ready, deadline) {
+          added.is_allowed(network, survey, so_far.start, so_far.ready, deadline)
         })
     })
 }
@@ -247,10 +269,16 @@ spec fn is_matched(kept: [Journey], place: Place, hour: Int, travel: Int) -> Boo
 }
 
 // Every way to go on from `so_far` by one link is matched.
-spec fn is_followed_up(so_far: Journey, kept: [Journey], network: [Link], survey: Survey) -> Bool {
+spec fn is_followed_up(
+  so_far: Journey,
+  kept: [Journey],
+  network: [Link],
+  survey: Survey,
+  deadline: WeekHour,
+) -> Bool {
   every link in network {
     arrives = max(so_far.arrives(), opens(link, survey)) + link.hours
-    if link.from == so_far.end() and arrives <= forecast_hours {
+    if link.from == so_far.end() and arrives <= deadline {
       is_matched(kept, link.to, arrives, hours_on_the_way(so_far.legs) + link.hours)
     }
   }
@@ -263,11 +291,12 @@ proof fn keeps_up_with(
   kept: [Journey],
   network: [Link],
   survey: Survey,
+  deadline: WeekHour,
 ) {
   require count <= other.legs.size
-  require other.is_allowed(network, survey, other.start, other.ready)
+  require other.is_allowed(network, survey, other.start, other.ready, deadline)
   require is_matched(kept, other.start, other.ready, 0)
-  require every journey in kept { is_followed_up(journey, kept, network, survey) }
+  require every journey in kept { is_followed_up(journey, kept, network, survey, deadline) }
   claim is_matched(
     kept,
     other.place_after(count),
@@ -275,5 +304,7 @@ proof fn keeps_up_with(
     hours_on_the_way(other.legs[..count]),
   )
 
-  if count > 0 { keeps_up_with(other, count - 1, kept, network, survey) }
+  if count > 0 {
+    keeps_up_with(other, count - 1, kept, network, survey, deadline)
+  }
 }

@@ -1,8 +1,15 @@
 import ./islands { District }
 import ./samples { closed_until }
 
-fn stops(survey: Survey, depot: Depot, ready: Hour, district: District) -> Text {
-  journey = fastest(links, survey, :depot(depot), ready, :district(district)) else return "no way"
+fn stops(
+  survey: Survey,
+  depot: Depot,
+  ready: WeekHour,
+  district: District,
+  deadline: WeekHour = forecast_hours,
+) -> Text {
+  journey =
+    fastest(links, survey, :depot(depot), ready, deadline, :district(district)) else return "no way"
   journey.legs.map(leg => "{leg.departs}-{leg.arrives} {leg.link.to.label()}").join(", ")
 }
 
@@ -38,6 +45,13 @@ test "a journey has to end within the forecast" {
   expect stops(closed_until([(:district(:osha), 94)]), :pandi_camp, 0, :osha)
     == "0-1 Pandi, 94-96 Osha"
   expect stops(closed_until([(:district(:osha), 95)]), :pandi_camp, 0, :osha) == "no way"
+}
+
+test "with a later deadline, a journey can run past the forecast, but not past that" {
+  survey = closed_until([(:district(:osha), 95)])
+  expect stops(survey, :pandi_camp, 0, :osha, deadline: 97) == "0-1 Pandi, 95-97 Osha"
+  expect stops(survey, :pandi_camp, 165, :osha, deadline: 168) == "165-166 Pandi, 166-168 Osha"
+  expect stops(survey, :pandi_camp, 166, :osha, deadline: 168) == "no way"
 }
 
 test "in calm weather every depot can reach every district" {

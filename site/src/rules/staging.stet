@@ -48,13 +48,21 @@ pub spec fn Site.travels_safely(self, survey: Survey) -> Bool {
 }
 
 // The site has its depot's peak, and for each target in turn, the fastest journey from its depot
-// that sets out once that target's worst wind is over.
+// that sets out once that target's worst wind is over, and arrives within the forecast.
 pub spec fn Site.serves(self, targets: [Target], survey: Survey) -> Bool {
   @peak == survey.at(:depot(@depot)).peak()
     and @journeys.size == targets.size
     and (every i, target in targets {
       line = Place.district(target.district)
-      is_fastest(@journeys[i], links, survey, :depot(@depot), survey.at(line).peak_over(), line)
+      is_fastest(
+        @journeys[i],
+        links,
+        survey,
+        :depot(@depot),
+        survey.at(line).peak_over(),
+        forecast_hours,
+        line,
+      )
     })
 }
 
@@ -68,6 +76,7 @@ fn site_at(depot: Depot, targets: [Target], survey: Survey) -> Site {
       survey,
       :depot(depot),
       dispatch_hour(target, survey),
+      forecast_hours,
       :district(target.district),
     )
   )
