@@ -1,6 +1,7 @@
 // Winds, tracks and surveys for tests to build on.
 import ./clock { step_count, step_minutes }
 import ./closure { Winds }
+import ./crew { Crew }
 import ./exposure { Exposure }
 import ./islands { Place }
 import ./plan { Drill }
@@ -73,4 +74,16 @@ pub fn closed_until(closures: [(Place, Int)]) -> Survey {
     until = closures.first_where(((closed, _)) => closed == place)?.1 else 0
     exposure_to([blow(100, 60, until * 60)])
   })
+}
+
+pub fn orders_text(crew: Crew) -> Text {
+  crew.orders.map(order => {
+    verb = match order.duty {
+      :travel(_) => "to"
+      :work(_) => "work"
+      :rest(_) => "rest"
+    }
+
+    "{order.starts}-{order.ends} {verb} {order.to().label()}"
+  }).join(", ")
 }
