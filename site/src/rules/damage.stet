@@ -1,4 +1,6 @@
-// Which districts' lines the storm hits hardest.
+// Which districts' lines the storm hits hardest, and how much work each needs.
+import ./clock { steps_per_hour }
+import ./course { Shift }
 import ./islands { District }
 import ./survey { Survey }
 
@@ -8,6 +10,17 @@ pub const most_targets = 3
 pub fn damage(district: District, survey: Survey) -> Int {
   rating = district.poles.rating
   survey.at(:district(district)).by_track.sum(winds => winds.sum(wind => max(wind - rating, 0)))
+}
+
+// An hour of wind that's this far over the rating, in km/h, takes a crew an hour to repair.
+const excess_per_crew_hour = 30
+
+// The crew-hours that a district needs. It's an average over the five tracks, rounded up.
+pub fn work_needed(district: District, survey: Survey) -> Int {
+  spec one_hour = 30 * 6 * 5  // 30 km/h, in six steps, on five tracks.
+  claim (result - 1) * one_hour < damage(district, survey) <= result * one_hour
+
+  damage(district, survey).ceil_div(excess_per_crew_hour * steps_per_hour * Shift.all.size)
 }
 
 pub data Target { district: District, damage: Int }

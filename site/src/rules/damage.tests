@@ -1,3 +1,4 @@
+import ./closure { Winds }
 import ./exposure { Exposure }
 import ./samples { blow, closed_until, exposure_to }
 
@@ -35,4 +36,18 @@ test "the wind between the five tracks adds no damage" {
 test "when every wooden line ties, three different ones are chosen" {
   survey = Survey.of(_ => exposure_to([blow(81, 0, 10)]))
   expect hardest_hit(survey).map(target => target.district) == [:aluna, :dalisa, :emba]
+}
+
+fn work_at_faro(by_track: List<Winds>) -> Int {
+  work_needed(:faro, Survey.of(_ => exposure_to(by_track)))
+}
+
+test "work is a crew-hour for each 30 km/h over for an hour, averaged, and rounded up once" {
+  calm = List.filled(4, blow(80, 0, 600))
+  expect work_at_faro(calm + [blow(80, 0, 600)]) == 0
+  expect work_at_faro(calm + [blow(81, 0, 10)]) == 1
+  expect work_at_faro(calm + [blow(110, 0, 600)]) == 2
+  expect work_at_faro(List.filled(5, blow(110, 0, 180))) == 3
+  expect work_at_faro(List.filled(5, blow(111, 0, 180))) == 4
+  expect work_at_faro(List.filled(5, blow(81, 0, 60))) == 1
 }
