@@ -45,6 +45,16 @@ pub fn lingering_drill() -> Drill {
   Drill { track, error: 25 }
 }
 
+// A weak, small storm that passes south of every island.
+pub fn harmless_drill() -> Drill {
+  track = Track([
+    Waypoint { hour: 0, x: 1180, y: 780, strength: 70, radii: [30; 4] },
+    Waypoint { hour: 96, x: 20, y: 780, strength: 70, radii: [30; 4] },
+  ])
+
+  Drill { track, error: 25 }
+}
+
 // Waypoints are on a coarse grid, so that a track often stalls, doubles back or leaps the chart.
 pub type Cell = Int where 0 <= it <= 4
 pub data Stop { column: Cell, row: Cell, hours_to_next: u8, strength: Strength, radii: [Radius; 4] }
