@@ -1,6 +1,7 @@
 import ./clock { hour_text }
-import ./plan { Drill }
-import ./samples { harmless_drill, lingering_drill, orders_text }
+import ./plan { Drill, ForecastError }
+import ./repairs_model { Model, stints_of }
+import ./samples { Stops, harmless_drill, lingering_drill, orders_text, track_of }
 import ./scenarios { Scenario }
 import ./survey { Limits }
 
@@ -103,4 +104,43 @@ test "with no safe site all the work is left, and the districts are in order of 
 test "with no damage every crew stands by" {
   repairs = Repairs(Plan(harmless_drill()), 4)
   expect repairs.districts.is_empty() and standing_by(repairs) == [1, 2, 3, 4]
+}
+
+fn expect_as_modeled(plan: Plan, crew_count: CrewCount) {
+  repairs = Repairs(plan, crew_count)
+  site = plan.recommended() else {
+    expect repairs.crews.is_empty()
+    return
+  }
+
+  var model = Model(plan.survey, site.depot)
+  expect repairs.crews.size == crew_count
+  expect stints_of(repairs.crews)
+    == model.best_stints(plan.targets.map(target => target.district), crew_count)
+}
+
+test "on each ready-made storm, the plan is that of a plain model" {
+  set_time_limit(120s)
+  expect_as_modeled(plan_of(Scenario.all[each(0..Scenario.all.size)], error: each(0, 40)), 12)
+}
+
+test "any drill's plan is that of a plain model" (
+  stops: Stops,
+  error: ForecastError,
+  limits: Limits,
+  crew_count: CrewCount,
+) {
+  set_time_limit(120s)
+  expect_as_modeled(Plan(Drill { track: track_of(stops), error, limits }), crew_count)
+}
+
+test "an extra crew never leaves more work, or as much and a later finish" {
+  set_time_limit(120s)
+  plan = plan_of(Scenario.all[each(0..Scenario.all.size)], error: 40)
+  results = List.filled_by(10, extra => {
+    repairs = Repairs(plan, 3 + extra)
+    (repairs.work_left(), repairs.finish())
+  })
+
+  expect results == results.sorted().reversed()
 }

@@ -1,5 +1,6 @@
 import ./damage { hardest_hit }
-import ./islands { Depot, Place }
+import ./islands { Depot, Place, places }
+import ./repairs_model { Model, stints_of }
 import ./samples { blow, closed_until, exposure_to, orders_text }
 import ./staging { rank_sites }
 
@@ -17,11 +18,15 @@ fn after_storm(work: [(District, Int)], closures: [(Place, Int)] = []) -> Survey
   })
 }
 
-fn orders_from(depot: Depot, survey: Survey, crew_count: Size) -> List<Text> {
+fn crews_from(depot: Depot, survey: Survey, crew_count: Size) -> List<Crew> {
   targets = hardest_hit(survey)
   site = rank_sites(targets, survey).first_where(site => site.depot == depot)
     else panic("the depot is safe")
-  Roster(site, targets, survey, crew_count).crews.map(orders_text)
+  Roster(site, targets, survey, crew_count).crews
+}
+
+fn orders_from(depot: Depot, survey: Survey, crew_count: Size) -> List<Text> {
+  crews_from(depot, survey, crew_count).map(orders_text)
 }
 
 test "the first three crews take the worst lines in order, and the next takes the nearest" {
@@ -64,3 +69,29 @@ test "when the forecast ends in mid-storm, so does the plan, and nobody is sent 
 
 expect plan_end(closed_until([(:depot(:emba_wharf), 95)])) == 168
 expect plan_end(closed_until([(:depot(:emba_wharf), 96)])) == 96
+
+// These are coarse, so that ties are common. A blow that begins at hour 72 can outlast the
+// forecast.
+type Level = Int where 0 <= it <= 4
+data Blow { begins: Level, lasts: Level, strength: Level }
+type FewCrews = Int where 3 <= it <= 7
+
+test "the stints are those of a plain model, whatever blows each place gets" (
+  blows: [Blow; 35],
+  depot: Depot,
+  crew_count: FewCrews,
+  ends_in_storm: Bool,
+) {
+  set_time_limit(120s)
+  survey = Survey.of(place => {
+    Blow { begins, lasts, strength } = blows[places.find(place) else panic("it's a place")]
+    wind = if place == :depot(depot) { 10 } else { [50, 70, 110, 140, 170][strength] }
+    until = min(begins * 18 + lasts * 6, if ends_in_storm { 96 } else { 95 })
+    exposure_to(List.filled(5, blow(wind, begins * 18 * 60, until * 60)))
+  })
+
+  targets = hardest_hit(survey)
+  var model = Model(survey, depot)
+  expect stints_of(crews_from(depot, survey, crew_count))
+    == model.stints(targets.map(target => target.district), crew_count)
+}
