@@ -35,7 +35,7 @@ test "the help opens and closes, and keeps the shortcuts to itself" {
 test "every panel fits a phone" {
   tab = open_tab("/")
   tab.resize(390, 800)
-  for panel in ["Staging", "Closing times", "Storm and limits"] {
+  for panel in ["Staging", "Repairs", "Closing times", "Storm and limits"] {
     tab.click(panel)
     expect not tab.overflows_horizontally(css("html"))
     expect not tab.overflows_horizontally(css(".panel, .timetable"))

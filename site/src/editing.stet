@@ -112,7 +112,7 @@ pub fn remove_focused(index: Size, event: KeyEvent) {
   remove_waypoint()
 }
 
-// The chief's limits and forecast error stay as they are.
+// The chief's limits, forecast error and crews stay as they are.
 pub fn load(scenario: Scenario) {
   session.apply((edit drill) => drill.track = scenario.track())
   choose(2)

@@ -5,6 +5,7 @@ import ./session
 
 pub table Panel | label: Str {
   staging       | "Staging"
+  repairs       | "Repairs"
   times         | "Closing times"
   settings      | "Storm and limits"
 }

@@ -2,6 +2,7 @@
 import storage
 import extra/undo
 import ./rules/plan { Drill, Plan }
+import ./rules/repairs { Repairs }
 import ./rules/scenarios { Scenario, scenario_of }
 
 live saved = storage.slot(
@@ -19,6 +20,10 @@ pub live plan = Plan(@drill)
 pub live has_draft = @draft is not none
 pub live can_undo = @history.can_undo()
 pub live can_redo = @history.can_redo()
+
+// Planning the repairs is too slow to do at each move of a drag, so they're none until it ends.
+pub live repairs: Repairs? = if @is_reshaping { none } else { Repairs(@plan, @drill.crew_count) }
+live is_reshaping = Drill { ..@drill, crew_count: @saved.value.crew_count } != @saved.value
 
 // In the middle of a drag, the storm that's shown and the one that's saved can each be the chief's.
 pub fn has_own_storm() -> Bool {

@@ -5,6 +5,7 @@ import ./rules/damage { Target }
 import ./rules/exposure { Exposure }
 import ./rules/journey { Journey }
 import ./rules/plan { Drill, Plan }
+import ./rules/repairs { Repair, Repairs }
 import ./rules/staging { Site }
 
 pub fn headline(plan: Plan) -> Text {
@@ -80,4 +81,24 @@ pub fn itinerary(journey: Journey) -> List<(Text, Text)> {
   }
 
   lines
+}
+
+pub fn repairs_headline(repairs: Repairs) -> Text {
+  if repairs.districts.is_empty() { return "No repairs are needed." }
+  if repairs.crews.is_empty() { return "No repairs are planned without a safe site." }
+  left = repairs.work_left()
+  outcome = if left == 0 {
+    "all power is back by {hour_text(repairs.finish())}"
+  } else {
+    "{left.with_noun("crew-hour is", "crew-hours are")} left at {hour_text(repairs.deadline)}"
+  }
+
+  caveat = if repairs.runs_past_forecast() { " This assumes calm after the forecast ends." } else { "" }
+  "With {repairs.crew_count} crews, {outcome}.{caveat}"
+}
+
+pub fn work_text(hours: Int) -> Text { hours.with_noun("crew-hour", "crew-hours") }
+
+pub fn outcome_text(repair: Repair) -> Text {
+  hour_text(repair.back else return "{work_text(repair.left)} left")
 }

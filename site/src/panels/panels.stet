@@ -5,6 +5,7 @@ import ../inspection { Panel }
 import ../session
 import ../wording
 import ./detail { Detail }
+import ./repairs { RepairPlan }
 import ./settings { Settings }
 import ./sites { Sites }
 import ./timetable { Timetable }
@@ -30,6 +31,7 @@ pub view Panels() {
     <tabs.Panel id="panels" class="panel" key={inspection.panel}>
       match inspection.panel {
         :staging => <Sites/>
+        :repairs => <RepairPlan/>
         :times => {
           if inspection.place is some(place) { <Detail place={place}/> }
           <Timetable/>

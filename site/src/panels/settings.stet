@@ -7,6 +7,7 @@ import ../rules/survey { highest_limit, lowest_limit }
 import ../rules/track { longest_reach, shortest_reach, strongest, weakest }
 import ../rules/wind { Quadrant, gale }
 import ../session
+import ./slider { Slider }
 
 pub view Settings() {
   live drill = session.drill
@@ -102,33 +103,4 @@ view WaypointSettings() {
     />
   }
   <p class="note">"Reach is how far from the eye the wind blows at {gale} km/h."</p>
-}
-
-// A thumb that's let go where it began sends no change, though it may have rounded the amount.
-view Slider(
-  label: Str,
-  amount: Int,
-  low: Int,
-  high: Int,
-  reading: Str,
-  on.slide: Int,
-  step: Int = 5,
-) {
-  <label class="slider">
-    <span>{label}</span>
-    <input
-      type="range"
-      aria-label={label}
-      aria-valuetext={reading}
-      min={low}
-      max={high}
-      step={step}
-      disabled={low == high}
-      value={amount}
-      on.input={on.slide(value)}
-      on.change={editing.end_slide()}
-      on.pointerup={editing.end_slide()}
-    />
-    <span class="reading">{reading}</span>
-  </label>
 }

@@ -17,8 +17,12 @@ pub const most_error = 80
 // How far to each side the outermost tested tracks stray, in kilometers for each day ahead.
 pub type ForecastError = Int where 0 <= it <= most_error
 
+pub const fewest_crews = 3
+pub const most_crews = 12
+pub type CrewCount = Int where fewest_crews <= it <= most_crews
+
 // All that the chief chooses.
-pub data Drill { track: Track, error: ForecastError, limits: Limits = Limits {} }
+pub data Drill { track: Track, error: ForecastError, limits: Limits = Limits {}, crew_count: CrewCount = 6 }
 pub Drill is Json
 
 pub fn Drill.course(self, shift: Shift) -> Course { Course(@track, shift, @error) }

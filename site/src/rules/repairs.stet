@@ -3,19 +3,16 @@ import ./clock { WeekHour, forecast_hours }
 import ./crew { Crew, Order }
 import ./damage { work_needed }
 import ./islands { District }
-import ./plan { Plan }
+import ./plan { CrewCount, Plan, fewest_crews }
 import ./roster { Roster, plan_end }
 import ./staging { Site }
-
-pub const fewest_crews = 3
-pub const most_crews = 12
-pub type CrewCount = Int where fewest_crews <= it <= most_crews
 
 // A damaged district. `work` and `left` are in crew-hours, and `back` is when its power is.
 pub data Repair { district: District, work: Int, left: Int, back: WeekHour? }
 
-// There are no crews if there's no safe site to plan from.
+// `crews` is empty if there's no safe site to plan from.
 pub type Repairs {
+  pub readonly crew_count: CrewCount,
   pub readonly crews: List<Crew>,
   pub readonly districts: List<Repair>,
   pub readonly deadline: WeekHour,
@@ -27,7 +24,7 @@ pub fn Repairs.new(plan: Plan, crew_count: CrewCount) -> Repairs {
     .map(district => repair_of(district, work_needed(district, plan.survey), crews))
     .filter(repair => repair.work > 0)
     .sorted_by(repair => (repair.back is none, repair.back else 0, repair.district.label))
-  Repairs { crews, districts, deadline: plan_end(plan.survey) }
+  Repairs { crew_count, crews, districts, deadline: plan_end(plan.survey) }
 }
 
 // Handing out stints one at a time can end later with more crews, so some may be kept standing by.
