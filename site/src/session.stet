@@ -1,7 +1,7 @@
 // The drill that's open, and the plan that follows from it.
 import storage
 import extra/undo
-import ./rules/plan { Drill, Plan }
+import ./rules/plan { Drill, Plan, fewest_crews }
 import ./rules/repairs { Repairs }
 import ./rules/scenarios { Scenario, scenario_of }
 
@@ -16,14 +16,18 @@ var draft: Drill? = none
 var history = undo.History<Drill>.new()
 
 pub live drill = @draft else @saved.value
-pub live plan = Plan(@drill)
+pub live plan = Plan(@conditions)
 pub live has_draft = @draft is not none
 pub live can_undo = @history.can_undo()
 pub live can_redo = @history.can_redo()
 
-// Planning the repairs is too slow to do at each move of a drag, so they're none until it ends.
+// Planning the repairs would slow each move of a drag, so they're none until it ends.
 pub live repairs: Repairs? = if @is_reshaping { none } else { Repairs(@plan, @drill.crew_count) }
-live is_reshaping = Drill { ..@drill, crew_count: @saved.value.crew_count } != @saved.value
+live is_reshaping = @conditions != conditions_of(@saved.value)
+
+// A drill apart from its number of crews, whose slider shouldn't have the winds worked out again.
+live conditions = conditions_of(@drill)
+fn conditions_of(drill: Drill) -> Drill { Drill { ..drill, crew_count: fewest_crews } }
 
 // In the middle of a drag, the storm that's shown and the one that's saved can each be the chief's.
 pub fn has_own_storm() -> Bool {

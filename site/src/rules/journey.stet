@@ -2,7 +2,7 @@
 // once it has reopened for good. Nothing is known after the forecast ends, so a deadline that's
 // later than that assumes calm.
 import ./clock { Hour, WeekHour, forecast_hours }
-import ./islands { Depot, Ferry, Island, Place, roads }
+import ./islands { Depot, District, Ferry, Island, Place, roads }
 import ./survey { Survey }
 
 // The search goes hour by hour, so it relies on every link taking some time.
@@ -153,8 +153,6 @@ pub spec fn is_fastest(
 
 spec fn hours_on_the_way(legs: [Leg]) -> Int { legs.sum(leg => Int(leg.link.hours)) }
 
-// Getting to a stop later but with less travel is better if the crew has to wait there anyway. So
-// the search keeps a journey unless another is as soon and as short, and goes on from each in turn.
 pub fn fastest(
   network: [Link],
   survey: Survey,
@@ -164,6 +162,50 @@ pub fn fastest(
   end: Place,
 ) -> Journey? {
   claim is_fastest(result, network, survey, start, ready, deadline, end)
+  claim terminates
+
+  best_to(end, search(network, survey, start, ready, deadline))
+}
+
+// One search finds the way to every district.
+pub fn fastest_to_each_district(
+  network: [Link],
+  survey: Survey,
+  start: Place,
+  ready: WeekHour,
+  deadline: WeekHour,
+) -> List<Journey?> {
+  claim result.size == District.all.size
+  claim every district: District {
+    is_fastest(result[Int(district)], network, survey, start, ready, deadline, :district(district))
+  }
+
+  kept = search(network, survey, start, ready, deadline)
+  District.all.map(district => best_to(:district(district), kept))
+}
+
+fn best_to(end: Place, kept: [Journey]) -> Journey? {
+  kept
+    .filter(journey => journey.end() == end)
+    .min_by(journey => (journey.arrives(), journey.travel_hours()))
+}
+
+// Getting to a stop later but with less travel is better if the crew has to wait there anyway. So
+// the search keeps a journey unless another is as soon and as short, and goes on from each in turn.
+fn search(
+  network: [Link],
+  survey: Survey,
+  start: Place,
+  ready: WeekHour,
+  deadline: WeekHour,
+) -> List<Journey> {
+  claim every journey in result { journey.is_allowed(network, survey, start, ready, deadline) }
+  claim every other: Journey {
+    if other.is_allowed(network, survey, start, ready, deadline) {
+      is_matched(result, other.end(), other.arrives(), hours_on_the_way(other.legs))
+    }
+  }
+
   claim terminates
 
   var kept: List<Journey> = [Journey { start, ready, legs: [] }]
@@ -200,8 +242,6 @@ pub fn fastest(
   }
 
   kept
-    .filter(journey => journey.end() == end)
-    .min_by(journey => (journey.arrives(), journey.travel_hours()))
 }
 
 // Adds each way to go on from a journey by one link, unless it's matched already.

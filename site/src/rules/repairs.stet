@@ -1,10 +1,11 @@
 // The repair plan: how many of the chief's crews it uses, and when each district's power is back.
+import ./atlas { Atlas, plan_end }
 import ./clock { WeekHour, forecast_hours }
 import ./crew { Crew, Order }
 import ./damage { work_needed }
 import ./islands { District }
 import ./plan { CrewCount, Plan, fewest_crews }
-import ./roster { Roster, plan_end }
+import ./roster { Roster }
 import ./staging { Site }
 
 // A damaged district. `work` and `left` are in crew-hours, and `back` is when its power is.
@@ -29,13 +30,14 @@ pub fn Repairs.new(plan: Plan, crew_count: CrewCount) -> Repairs {
 
 // Handing out stints one at a time can end later with more crews, so some may be kept standing by.
 fn best_crews(site: Site, plan: Plan, crew_count: CrewCount) -> List<Crew> {
-  rosters = List.filled_by(
-    crew_count - fewest_crews + 1,
-    extra => Roster(site, plan.targets, plan.survey, fewest_crews + extra),
-  )
+  var atlas = Atlas(plan.survey), rosters = List<Roster>()
+  for count in fewest_crews..=crew_count {
+    rosters.push(Roster(site, plan.targets, count, edit atlas))
+  }
+
   best = rosters.min_by(roster => (roster.left.sum(), finish_of(roster.crews), -roster.crews.size))
     else panic("there's a roster for the fewest crews")
-  best.crews + List.filled(crew_count - best.crews.size, Crew(site.depot, plan_end(plan.survey)))
+  best.crews + List.filled(crew_count - best.crews.size, Crew(site.depot, atlas.deadline))
 }
 
 fn repair_of(district: District, work: Int, crews: [Crew]) -> Repair {

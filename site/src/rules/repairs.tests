@@ -79,7 +79,8 @@ test "a fifth crew stands by where using it would take an hour longer" {
   expect all_back_by(Repairs(plan, 4)) == "Fri 04:00"
   repairs = Repairs(plan, 5)
   expect all_back_by(repairs) == "Fri 04:00" and standing_by(repairs) == [5]
-  all_five = Roster(plan.sites[0], plan.targets, plan.survey, 5)
+  var atlas = Atlas(plan.survey)
+  all_five = Roster(plan.sites[0], plan.targets, 5, edit atlas)
   expect hour_text(finish_of(all_five.crews)) == "Fri 05:00"
 }
 

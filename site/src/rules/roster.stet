@@ -1,16 +1,10 @@
 // Who goes where: hands out the stints to a given number of crews.
-import ./clock { Hour, WeekHour, forecast_hours, week_hours }
+import ./atlas { Atlas }
 import ./crew { Crew }
 import ./damage { Target, work_needed }
 import ./islands { District }
-import ./journey { Journey, fastest, links }
+import ./journey { Journey }
 import ./staging { Site }
-import ./survey { Survey }
-
-// Calm is only assumed after the forecast if the storm has left by then.
-pub fn plan_end(survey: Survey) -> WeekHour {
-  if survey.ends_in_storm() { forecast_hours } else { week_hours }
-}
 
 // `left` has each district's work that's still to be handed out.
 pub data Roster { crews: List<Crew>, left: List<Int> }
@@ -18,23 +12,21 @@ pub data Roster { crews: List<Crew>, left: List<Int> }
 // A stint that a crew could take next.
 data Offer { crew: Size, district: District, journey: Journey }
 
-pub fn Roster.new(site: Site, targets: [Target], survey: Survey, crew_count: Size) -> Roster {
+pub fn Roster.new(site: Site, targets: [Target], crew_count: Size, edit atlas: Atlas) -> Roster {
   require targets.size <= crew_count
 
-  deadline = plan_end(survey)
   var roster = Roster {
-    crews: List.filled(crew_count, Crew(site.depot, deadline)),
-    left: District.all.map(district => work_needed(district, survey)),
+    crews: List.filled(crew_count, Crew(site.depot, atlas.deadline)),
+    left: District.all.map(district => work_needed(district, atlas.survey)),
   }
 
   for crew, target in targets {
-    if site.journeys[crew] is some(journey) and journey.arrives() < deadline {
+    if site.journeys[crew] is some(journey) and journey.arrives() < atlas.deadline {
       roster.hand_out(Offer { crew, district: target.district, journey })
     }
   }
 
-  peaks_over = District.all.map(district => survey.at(:district(district)).peak_over())
-  while roster.best_offer(survey, peaks_over) is some(offer) { roster.hand_out(offer) }
+  while roster.best_offer(edit atlas) is some(offer) { roster.hand_out(offer) }
   roster
 }
 
@@ -44,15 +36,13 @@ fn Roster.hand_out(edit self, offer: Offer) {
 }
 
 // It's none once no crew can start on any work before the plan ends.
-fn Roster.best_offer(self, survey: Survey, peaks_over: [Hour]) -> Offer? {
+fn Roster.best_offer(self, edit atlas: Atlas) -> Offer? {
   var best: Offer? = none
   for index, crew in @crews {
     for district in District.all {
       if @left[Int(district)] == 0 { continue }
-      ready = max(crew.free_from(), peaks_over[Int(district)])
-      journey = fastest(links, survey, crew.place(), ready, crew.deadline, :district(district))
-        else continue
-      if journey.arrives() == crew.deadline { continue }
+      journey = atlas.journey(crew.place(), crew.free_from(), district) else continue
+      if journey.arrives() == atlas.deadline { continue }
       offer = Offer { crew: index, district, journey }
       if best is some(earlier) and @standing(earlier) < @standing(offer) { continue }
       best = offer

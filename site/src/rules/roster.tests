@@ -1,8 +1,10 @@
+import ./atlas { plan_end }
 import ./damage { hardest_hit }
 import ./islands { Depot, Place, places }
 import ./repairs_model { Model, stints_of }
-import ./samples { blow, closed_until, exposure_to, orders_text }
+import ./samples { blow, exposure_to, orders_text }
 import ./staging { rank_sites }
+import ./survey { Survey }
 
 // Each of these districts has a blow in the first hour that leaves it this many crew-hours of work,
 // and each of these places is closed from then until the hour that's given.
@@ -22,7 +24,8 @@ fn crews_from(depot: Depot, survey: Survey, crew_count: Size) -> List<Crew> {
   targets = hardest_hit(survey)
   site = rank_sites(targets, survey).first_where(site => site.depot == depot)
     else panic("the depot is safe")
-  Roster(site, targets, survey, crew_count).crews
+  var atlas = Atlas(survey)
+  Roster(site, targets, crew_count, edit atlas).crews
 }
 
 fn orders_from(depot: Depot, survey: Survey, crew_count: Size) -> List<Text> {
@@ -66,9 +69,6 @@ test "when the forecast ends in mid-storm, so does the plan, and nobody is sent 
   expect plan_end(survey) == 96
   expect orders_from(:pandi_camp, survey, 3) == [expected, "", ""]
 }
-
-expect plan_end(closed_until([(:depot(:emba_wharf), 95)])) == 168
-expect plan_end(closed_until([(:depot(:emba_wharf), 96)])) == 96
 
 // These are coarse, so that ties are common. A blow that begins at hour 72 can outlast the
 // forecast.
