@@ -8,6 +8,7 @@
   --closed: #fb7185;
   --reopened: #93c5fd;
   --ferry-limit: #c4b5fd;
+  --repair: #fdba74;
   --background: light-dark(#fff, #07131f);
   --card: light-dark(#fff, #0d1e2f);
   --popover: light-dark(#fff, #12273b);

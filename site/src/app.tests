@@ -38,7 +38,7 @@ test "every panel fits a phone" {
   for panel in ["Staging", "Repairs", "Closing times", "Storm and limits"] {
     tab.click(panel)
     expect not tab.overflows_horizontally(css("html"))
-    expect not tab.overflows_horizontally(css(".panel, .timetable"))
+    expect not tab.overflows_horizontally(css("[role=tablist], .panel, .timetable, .districts"))
   }
 }
 

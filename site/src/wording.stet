@@ -1,9 +1,10 @@
 // The plan in words.
 import ./rules/clock { hour_text, minute_text }
 import ./rules/course { Shift }
+import ./rules/crew { Order, rest_hours }
 import ./rules/damage { Target }
 import ./rules/exposure { Exposure }
-import ./rules/journey { Journey }
+import ./rules/journey { Journey, Link }
 import ./rules/plan { Drill, Plan }
 import ./rules/repairs { Repair, Repairs }
 import ./rules/staging { Site }
@@ -74,13 +75,17 @@ pub fn closing_tracks_text(exposure: Exposure) -> Text {
 pub fn itinerary(journey: Journey) -> List<(Text, Text)> {
   var lines = List<(Text, Text)>(), free = journey.ready
   for leg in journey.legs {
-    way = if leg.link.ferry is none { "Drive" } else { "Ferry" }
     wait = if leg.departs > free { ", after waiting {leg.departs - free} h" } else { "" }
-    lines.push((hour_text(leg.departs), "{way} to {leg.link.to.label()}, {leg.link.hours} h{wait}"))
+    lines.push((hour_text(leg.departs), "{link_text(leg.link)}{wait}"))
     free = leg.arrives
   }
 
   lines
+}
+
+fn link_text(link: Link) -> Text {
+  way = if link.ferry is none { "Drive" } else { "Ferry" }
+  "{way} to {link.to.label()}, {link.hours} h"
 }
 
 pub fn repairs_headline(repairs: Repairs) -> Text {
@@ -93,7 +98,12 @@ pub fn repairs_headline(repairs: Repairs) -> Text {
     "{left.with_noun("crew-hour is", "crew-hours are")} left at {hour_text(repairs.deadline)}"
   }
 
-  caveat = if repairs.runs_past_forecast() { " This assumes calm after the forecast ends." } else { "" }
+  caveat = if repairs.runs_past_forecast() {
+    " This assumes calm after the forecast ends."
+  } else {
+    ""
+  }
+
   "With {repairs.crew_count} crews, {outcome}.{caveat}"
 }
 
@@ -101,4 +111,17 @@ pub fn work_text(hours: Int) -> Text { hours.with_noun("crew-hour", "crew-hours"
 
 pub fn outcome_text(repair: Repair) -> Text {
   hour_text(repair.back else return "{work_text(repair.left)} left")
+}
+
+pub const stands_by = "Stands by"
+
+pub fn order_times(order: Order) -> Text { "{hour_text(order.starts)} to {hour_text(order.ends)}" }
+
+pub fn order_text(order: Order) -> Text {
+  match order.duty {
+    :travel(link) => link_text(link)
+    :work(district) => "Work at {district.label}, {order.hours()} h"
+    :rest(district) if order.hours() < rest_hours => "Rest at {district.label}, past the plan's end"
+    :rest(district) => "Rest at {district.label}, {order.hours()} h"
+  }
 }

@@ -43,3 +43,9 @@ test "with no safe site, the verdict only says that the storm is still over the 
     "Hold crews off the islands. The forecast ends with the storm still over the islands."
   )
 }
+
+test "a rest that the plan's end cuts short doesn't read as a short one" {
+  rest = Order { duty: :rest(:jari), starts: 165, ends: 168 }
+  expect order_times(rest) == "Sun 21:00 to Sun 24:00"
+  expect order_text(rest) == "Rest at Jari, past the plan's end"
+}

@@ -36,3 +36,9 @@ aside :global([role="tablist"]) { flex: none; padding: 0 1rem; }
   letter-spacing: 0.06em;
   text-transform: uppercase;
 }
+
+/* All four tabs fit a phone. */
+@media (max-width: 480px) {
+  aside :global([role="tablist"]) { justify-content: space-between; gap: 0; padding: 0 0.7rem; }
+  aside :global([role="tab"]) { font-size: 0.88rem; }
+}

@@ -3,6 +3,6 @@
 
 .districts { font-size: 0.86rem; --row-background: var(--card); }
 .districts :global(table) { min-width: 0 !important; table-layout: auto; }
-.districts :global(:is(td, th)) { height: auto; padding: 0.1rem 0.35rem; white-space: nowrap; }
+.districts :global(:is(td, th)) { height: auto; padding: 0.05rem 0.35rem; white-space: nowrap; }
 b { font-weight: 600; }
 .unfinished { color: var(--closed); }

@@ -1,4 +1,4 @@
-// The number of crews, and when they have each district's power back.
+// The number of crews, when they have each district's power back, and what each of them does.
 import fields
 import extra/data_table
 import ../editing
@@ -6,6 +6,7 @@ import ../rules/plan { fewest_crews, most_crews }
 import ../rules/repairs { Repair }
 import ../session
 import ../wording
+import ./crew_bars { CrewBars }
 import ./slider { Slider }
 
 pub view RepairPlan() {
@@ -23,6 +24,7 @@ pub view RepairPlan() {
   if session.repairs is some(repairs) {
     <p class="headline" aria-live="polite">{wording.repairs_headline(repairs)}</p>
     if not repairs.districts.is_empty() { <Districts repairs={repairs.districts}/> }
+    <CrewBars repairs={repairs}/>
   } else {
     <p class="muted">"The repairs are planned again when you let go."</p>
   }

@@ -74,8 +74,6 @@ pub fn Crew.new(base: Depot, deadline: WeekHour) -> Crew { Crew { base, deadline
 pub fn Crew.place(self) -> Place { @orders.last()?.to() else :depot(@base) }
 pub fn Crew.free_from(self) -> WeekHour { @orders.last()?.ends else 0 }
 
-pub fn Crew.stands_by(self) -> Bool { @orders.is_empty() }
-
 // The crew makes the journey, and works at its end until `wanted` hours are done, a rest is due or
 // the plan ends. Returns the hours that it worked.
 pub fn Crew.take_stint(edit self, journey: Journey, district: District, wanted: Int) -> Int {

@@ -17,11 +17,9 @@ fn send(edit crew: Crew, district: District, wanted: Int, not_before: WeekHour =
 
 test "a crew rests after 12 hours of work, however much it travels or waits between them" {
   var crew = Crew(:pandi_camp, 168)
-  expect crew.stands_by()
   expect send(edit crew, :osha, 5) == 5
   expect send(edit crew, :nuvo, 30, not_before: 40) == 7
   expect send(edit crew, :nuvo, 23) == 12
-  expect not crew.stands_by()
   expect orders_text(crew)
     == "0-1 to Pandi, 1-3 to Osha, 3-8 work Osha, 40-43 to Nuvo, 43-50 work Nuvo, 50-58 rest Nuvo, "
       + "58-70 work Nuvo, 70-78 rest Nuvo"

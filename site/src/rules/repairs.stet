@@ -53,6 +53,13 @@ fn finish_of(crews: [Crew]) -> WeekHour {
   stints.map(stint => stint.ends).max() else 0
 }
 
+// The orders of one of the chief's crews. It has none if it stands by.
+pub fn Repairs.orders(self, crew: Size) -> [Order] {
+  require crew < @crew_count
+
+  if @crews.is_empty() { [] } else { @crews[crew].orders }
+}
+
 pub fn Repairs.finish(self) -> WeekHour { finish_of(@crews) }
 pub fn Repairs.work_left(self) -> Int { @districts.sum(repair => repair.left) }
 

@@ -20,7 +20,9 @@ fn numbers_where(repairs: Repairs, is_wanted: fn(Crew) -> Bool) -> List<Int> {
   List.filled_by(repairs.crews.size, i => i + 1).filter(n => is_wanted(repairs.crews[n - 1]))
 }
 
-fn standing_by(repairs: Repairs) -> List<Int> { numbers_where(repairs, crew => crew.stands_by()) }
+fn standing_by(repairs: Repairs) -> List<Int> {
+  numbers_where(repairs, crew => crew.orders.is_empty())
+}
 
 fn working_at(repairs: Repairs, district: District) -> List<Int> {
   numbers_where(repairs, crew => crew.orders.any(order => order.duty == :work(district)))
