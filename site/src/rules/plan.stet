@@ -22,7 +22,13 @@ pub const most_crews = 12
 pub type CrewCount = Int where fewest_crews <= it <= most_crews
 
 // All that the chief chooses.
-pub data Drill { track: Track, error: ForecastError, limits: Limits = Limits {}, crew_count: CrewCount = 6 }
+pub data Drill {
+  track: Track,
+  error: ForecastError,
+  limits: Limits = Limits {},
+  crew_count: CrewCount = 6,
+}
+
 pub Drill is Json
 
 pub fn Drill.course(self, shift: Shift) -> Course { Course(@track, shift, @error) }

@@ -67,7 +67,11 @@ fn Model.explore(self, path: [District], so_far: Arrival, edit best: List<Arriva
     next = if one == here { other } else { one }
     if (one != here and other != here) or path.has(next) { continue }
     leaves = max(so_far.hour, max(opens, @opens(:district(next))))
-    @explore(path + [next], Arrival { hour: leaves + hours, travel: so_far.travel + hours }, edit best)
+    @explore(
+      path + [next],
+      Arrival { hour: leaves + hours, travel: so_far.travel + hours },
+      edit best,
+    )
   }
 }
 
@@ -124,7 +128,9 @@ pub fn Model.stints(edit self, worst_lines: [District], crew_count: Int) -> List
       for crew in 0..crew_count {
         if left[Int(district)] == 0 { continue }
         Arrival { hour, travel } = @arrival(workers[crew], district)
-        if hour < @end { choices.push((hour, travel, -left[Int(district)], district.label, crew)) }
+        if hour < @end {
+          choices.push((hour, travel, -left[Int(district)], district.label, crew))
+        }
       }
     }
 

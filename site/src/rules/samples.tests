@@ -87,13 +87,15 @@ pub fn closed_until(closures: [(Place, Int)]) -> Survey {
 }
 
 pub fn orders_text(crew: Crew) -> Text {
-  crew.orders.map(order => {
-    verb = match order.duty {
-      :travel(_) => "to"
-      :work(_) => "work"
-      :rest(_) => "rest"
-    }
+  crew.orders
+    .map(order => {
+      verb = match order.duty {
+        :travel(_) => "to"
+        :work(_) => "work"
+        :rest(_) => "rest"
+      }
 
-    "{order.starts}-{order.ends} {verb} {order.to().label()}"
-  }).join(", ")
+      "{order.starts}-{order.ends} {verb} {order.to().label()}"
+    })
+    .join(", ")
 }
