@@ -1,4 +1,4 @@
-import test_tabs { css }
+import test_tabs { css, open_tab }
 import ./rules/samples { lingering_drill, uncertain_drill }
 import ./rules/scenarios { Scenario }
 import ./rules/survey { Limits }
@@ -7,7 +7,8 @@ import ./steps { open_drill }
 // Its closing times were checked apart from the page, from exact distances to each line and route.
 // The Iloa–Nuvo and Kessa–Quilo ferries are met side on, so their spots close them an hour sooner.
 // Tracks between the five bring Mirra just the limit at Thu 01:00, and its mill at Wed 03:00 and
-// Wed 19:00, so each of those rounds outward.
+// Wed 19:00, so each of those rounds outward. Its repairs are those of the model in
+// rules/repairs_model.tests.
 const expected: Str = embed "golden/briefing.txt"
 
 test "the briefing has every site, each leg from the best, and each closure on any track"
@@ -61,13 +62,62 @@ test "when the forecast ends in mid-storm, the page's verdict and the briefing's
 
 test "when no depot is safe, the briefing names no site and no journey" {
   drill = Drill { track: Scenario.giant.track(), error: 80, limits: Limits { crews: 40 } }
-  expect briefing(drill, Plan(drill)).lines()[2..9] == [
-    "No staging site is safe. Every depot gets 40 km/h or more on at least one tested track. Hold crews off the islands.",
+  lines = briefing(drill, Plan(drill)).lines()
+  expect lines[2]
+    == "No staging site is safe. Every depot gets 40 km/h or more on at least one tested track. Hold crews off the islands."
+  expect lines[3..5] == ["", "The storm's waypoints"]
+  expect lines[15..22] == [
     "",
     "Assumptions",
     "  Crews stop at 40 km/h, and ferries at 50 km/h.",
     "  The track may stray 80 km a day to either side.",
     "",
-    "Closing times, on any tested track",
+    "Repairs",
+    "  No repairs are planned without a safe site.",
   ]
+
+  expect lines[22..38].has("  Lomi: 66 crew-hours, with 66 crew-hours left")
+  expect lines[38..48].join("|")
+    == "|Crews' orders|"
+      + [1, 2, 3, 4, 5, 6].map(crew => "  Crew {crew}: Stands by|").join("")
+      + "|Closing times, on any tested track"
+}
+
+test "the briefing says which storm it's for, and has the repairs that the tab shows"
+    with test_tabs {
+  tab = open_tab("/")
+  tab.click("Download a briefing")
+  text = tab.downloads()[0].text()
+  expect text.lines().count(line => line.starts_with("     Reach ")) == 5
+  expect text.contains("""
+      C  Tue 14:00, at (750, 462), with 205 km/h
+         Reach 200 km north-east, 150 km south-east, 115 km south-west, 160 km north-west
+    """)
+  expect text.contains("""
+    Repairs
+      With 6 crews, all power is back by Fri 05:00. This assumes calm after the forecast ends.
+      Lomi: 32 crew-hours, power back Wed 13:00
+      Hinala: 12 crew-hours, power back Wed 21:00
+      Galang: 18 crew-hours, power back Thu 05:00
+      Faro: 34 crew-hours, power back Thu 17:00
+      Iloa: 14 crew-hours, power back Thu 17:00
+      Dalisa: 4 crew-hours, power back Thu 19:00
+      Kessa: 8 crew-hours, power back Fri 04:00
+      Jari: 5 crew-hours, power back Fri 05:00
+
+    """)
+
+  tab.click("Repairs")
+  tab.type("Crews", "12")
+  tab.click("Download a briefing")
+  var shown = "Crews' orders\n"
+  for crew in 1..=11 {
+    tab.click(css("[data-crew='{crew}'] summary"))
+    shown.add("  Crew {crew}\n")
+    for parts in tab.texts(css(".crew[open] li > *")).chunks(2) {
+      shown.add("    {parts.join("  ")}\n")
+    }
+  }
+
+  expect tab.downloads()[1].text().contains("{shown}  Crew 12: Stands by\n\n")
 }

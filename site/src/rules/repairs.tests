@@ -1,7 +1,7 @@
 import ./clock { hour_text }
 import ./plan { Drill, ForecastError }
 import ./repairs_model { Model, stints_of }
-import ./samples { Stops, harmless_drill, lingering_drill, orders_text, track_of }
+import ./samples { Stops, harmless_drill, lingering_drill, orders_text, track_of, uncertain_drill }
 import ./scenarios { Scenario }
 import ./survey { Limits }
 
@@ -125,6 +125,10 @@ fn expect_as_modeled(plan: Plan, crew_count: CrewCount) {
 test "on each ready-made storm, the plan is that of a plain model" {
   set_time_limit(120s)
   expect_as_modeled(plan_of(Scenario.all[each(0..Scenario.all.size)], error: each(0, 40)), 12)
+}
+
+test "the plan in the golden briefing is that of a plain model" {
+  expect_as_modeled(Plan(uncertain_drill()), 6)
 }
 
 test "any drill's plan is that of a plain model" (
