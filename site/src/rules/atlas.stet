@@ -2,12 +2,31 @@
 // each search is only done once.
 import ./clock { Hour, WeekHour, forecast_hours, week_hours }
 import ./islands { District, Place }
-import ./journey { Journey, fastest_to_each_district, is_fastest, links }
+import ./journey { Journey, Leg, Link, fastest_to_each_district, is_fastest, is_safe, links }
 import ./survey { Survey }
 
 // Calm is only assumed after the forecast if the storm has left by then.
 pub fn plan_end(survey: Survey) -> WeekHour {
   if survey.ends_in_storm() { forecast_hours } else { week_hours }
+}
+
+// By the timetable, the place isn't closed at this hour or any later one, even after the forecast.
+pub spec fn is_open_from(place: Place, hour: Int, survey: Survey) -> Bool {
+  if survey.at(place).closure is some(closed) {
+    closed.reopens <= hour and closed.reopens < forecast_hours
+  }
+}
+
+pub spec fn can_be_taken(link: Link, hour: Int, survey: Survey) -> Bool {
+  is_open_from(link.from, hour, survey)
+    and is_open_from(link.to, hour, survey)
+    and (if link.ferry is some(ferry) { is_open_from(:ferry(ferry), hour, survey) })
+}
+
+// What's calm for the rest of the forecast is open for the rest of the plan.
+pub proof fn keeps_to_the_timetable(leg: Leg, survey: Survey) {
+  require is_safe(leg.link, leg.departs, survey) and leg.arrives <= plan_end(survey)
+  claim can_be_taken(leg.link, leg.departs, survey)
 }
 
 pub type Atlas {

@@ -19,6 +19,7 @@ const excess_per_crew_hour = 30
 pub fn work_needed(district: District, survey: Survey) -> Int {
   spec one_hour = 30 * 6 * 5  // 30 km/h, in six steps, on five tracks.
   claim (result - 1) * one_hour < damage(district, survey) <= result * one_hour
+  claim result >= 0
 
   damage(district, survey).ceil_div(excess_per_crew_hour * steps_per_hour * Shift.all.size)
 }

@@ -42,6 +42,7 @@ pub type Plan {
   claim are_hardest_hit(@targets, @survey)
   claim every site in @sites { site.serves(@targets, @survey) }
   claim are_ranked(@sites)
+  claim every site in @sites { @survey.at(:depot(site.depot)).closure is none }
 
 // The claims spell out a drill's winds and limits for themselves, so that a slip in Drill.course,
 // winds_at or Limits.at can't change them too.

@@ -1,11 +1,11 @@
 // The repair plan: how many of the chief's crews it uses, and when each district's power is back.
-import ./atlas { Atlas, plan_end }
+import ./atlas { Atlas, is_open_from, plan_end }
 import ./clock { WeekHour, forecast_hours }
-import ./crew { Crew, Order }
+import ./crew { Crew, Duty, Order }
 import ./damage { work_needed }
 import ./islands { District }
 import ./plan { CrewCount, Plan, fewest_crews }
-import ./roster { Roster }
+import ./roster { Roster, hours_worked, stays_clear }
 import ./staging { Site }
 
 // A damaged district. `work` and `left` are in crew-hours, and `back` is when its power is.
@@ -18,8 +18,40 @@ pub type Repairs {
   pub readonly districts: List<Repair>,
   pub readonly deadline: WeekHour,
 }
+  claim every repair in @districts { is_borne_out(repair, @crews) and repair.left >= 0 }
+
+// Power is called back just when the stints add up to exactly the work, and as the last one ends.
+spec fn is_borne_out(repair: Repair, crews: [Crew]) -> Bool {
+  done = hours_worked(crews, repair.district)
+  stint = Duty.work(repair.district)
+  repair.left == repair.work - done
+    and (repair.back is not none) == (done == repair.work)
+    and (if repair.back is some(back) {
+      crews.all(crew => crew.orders.all(order => order.duty != stint or order.ends <= back))
+        and crews.any(crew => crew.orders.any(order => order.duty == stint and order.ends == back))
+    })
+}
 
 pub fn Repairs.new(plan: Plan, crew_count: CrewCount) -> Repairs {
+  // Every damaged district is listed with its own work, and none is given more stints than that.
+  claim every district: District {
+    result.districts.any(repair => repair.district == district)
+        == (work_needed(district, plan.survey) > 0)
+      and hours_worked(result.crews, district) <= work_needed(district, plan.survey)
+  }
+
+  claim every repair in result.districts {
+    repair.work == work_needed(repair.district, plan.survey)
+  }
+
+  // The crews start at the recommended site, are never anywhere that's closed, and stop in time.
+  claim result.crews.size == if plan.sites.is_empty() { 0 } else { crew_count }
+  claim every crew in result.crews {
+    crew.base == plan.recommended()?.depot
+      and stays_clear(crew, plan.survey)
+      and crew.deadline == result.deadline
+  }
+
   crews = if plan.recommended() is some(site) { best_crews(site, plan, crew_count) } else { [] }
   districts = District.all
     .map(district => repair_of(district, work_needed(district, plan.survey), crews))
@@ -30,20 +62,42 @@ pub fn Repairs.new(plan: Plan, crew_count: CrewCount) -> Repairs {
 
 // Handing out stints one at a time can end later with more crews, so some may be kept standing by.
 fn best_crews(site: Site, plan: Plan, crew_count: CrewCount) -> List<Crew> {
+  proved require plan.sites.has(site)
+  claim result.size == crew_count
+  claim every crew in result {
+    crew.base == site.depot
+      and crew.deadline == plan_end(plan.survey)
+      and stays_clear(crew, plan.survey)
+  }
+
+  claim every district: District {
+    hours_worked(result, district) <= work_needed(district, plan.survey)
+  }
+
   var atlas = Atlas(plan.survey), rosters = List<Roster>()
   for count in fewest_crews..=crew_count {
+    invariant identical(atlas.survey, plan.survey)
+    invariant every roster in rosters {
+      roster.is_sound(site.depot, plan.survey) and roster.crews.size <= crew_count
+    }
+
     rosters.push(Roster(site, plan.targets, count, edit atlas))
   }
 
   best = rosters.min_by(roster => (roster.left.sum(), finish_of(roster.crews), -roster.crews.size))
     else panic("there's a roster for the fewest crews")
-  best.crews + List.filled(crew_count - best.crews.size, Crew(site.depot, atlas.deadline))
+  idle = List.filled(crew_count - best.crews.size, Crew(site.depot, atlas.deadline))
+  prove every district: District { hours_worked(idle, district) == 0 }
+  best.crews + idle
 }
 
 fn repair_of(district: District, work: Int, crews: [Crew]) -> Repair {
-  stints = crews.flat_map(crew => crew.orders.filter(order => order.duty == :work(district)))
-  left = work - stints.sum(stint => stint.hours())
-  back = if left == 0 { stints.map(stint => stint.ends).max() } else { none }
+  claim result.district == district and result.work == work
+  claim if work > 0 { is_borne_out(result, crews) }
+
+  left = work - crews.sum(crew => crew.hours_done_at(district))
+  last_ends = crews.filter_map(crew => crew.leaves_off_at(district))
+  back = if left == 0 { last_ends.max() } else { none }
   Repair { district, work, left, back }
 }
 
@@ -60,8 +114,20 @@ pub fn Repairs.orders(self, crew: Size) -> [Order] {
   if @crews.is_empty() { [] } else { @crews[crew].orders }
 }
 
-pub fn Repairs.finish(self) -> WeekHour { finish_of(@crews) }
-pub fn Repairs.work_left(self) -> Int { @districts.sum(repair => repair.left) }
+// The headline rests on these two.
+pub fn Repairs.finish(self) -> WeekHour {
+  claim every repair in @districts {
+    if repair.back is some(back) { back <= result }
+  }
+
+  finish_of(@crews)
+}
+
+pub fn Repairs.work_left(self) -> Int {
+  claim (result == 0) == @districts.all(repair => repair.back is not none)
+
+  @districts.sum(repair => repair.left)
+}
 
 // Every journey leads to a stint, so this covers them too.
 pub fn Repairs.runs_past_forecast(self) -> Bool { @finish() > forecast_hours }

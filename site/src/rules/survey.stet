@@ -1,5 +1,6 @@
 // Every place's winds and closure, over all of the tested tracks.
 import json { Json }
+import ./clock { forecast_hours }
 import ./closure { Winds }
 import ./cone { Cone }
 import ./course { Course }
@@ -55,6 +56,8 @@ pub fn Survey.at(self, place: Place) -> read Exposure {
 
 // Whether any place is still closed when the forecast ends.
 pub fn Survey.ends_in_storm(self) -> Bool {
+  claim result == (any place: Place { @at(place).closure?.reopens == forecast_hours })
+
   places.any(place => @at(place).closure is some(closed) and closed.is_open_ended())
 }
 
