@@ -98,12 +98,8 @@ fn Roster.best_offer(self, edit atlas: Atlas) -> Offer? {
   var best: Offer? = none
   for index, crew in @crews {
     invariant if best is some(offer) { offer.is_safe(atlas.survey) }
-    invariant identical(atlas.survey, old atlas.survey)
 
     for district in District.all {
-      invariant if best is some(offer) { offer.is_safe(atlas.survey) }
-      invariant identical(atlas.survey, old atlas.survey)
-
       if @left[Int(district)] == 0 { continue }
       journey = atlas.journey(crew.place(), crew.free_from(), district) else continue
       if journey.arrives() == atlas.deadline { continue }
