@@ -1,8 +1,8 @@
 # Typhoon Track and Crews
 
 A page for a power line repair chief's preparedness drill. Bend a typhoon's track over made-up
-islands, see when each district, ferry and depot closes and reopens, and find where to stage crews.
-The islands and the wind model are invented, so it's never for a real storm.
+islands, see when each district, ferry and depot closes and reopens, find where to stage crews, and
+plan the repairs. The islands and the wind model are invented, so it's never for a real storm.
 
 It's written in Stet, whose pages are experimental. It has no server, and has only been tried in
 Chromium. Running it needs Node 22.15 or later.
@@ -22,8 +22,11 @@ Chromium. Running it needs Node 22.15 or later.
   click on one shows its wind on each of the five tracks, and the most on any track. **Storm and
   limits** has the forecast error, the wind limits, and sliders that also reach a diamond that's off
   the chart.
+- **Repairs** sets the number of crews, and says when each district's power is back. A crew's bar opens
+  to show its orders. While that tab is open, the chart shows every crew by number from when it sets
+  out, and crews that are together share a mark. The repairs are hidden while the storm is dragged.
 - Handles take the arrow keys too. Edits can be undone, the drill is kept in the browser, and the
-  plan can be downloaded as a briefing.
+  plan can be downloaded as a briefing, with the storm's waypoints and every crew's orders.
 - In a window of 1000 by 600 or more, the chart, the timeline and the time slider show whole, without
   scrolling. In a wide, low one, the legend moves beside the chart.
 - District names and times are drawn over the handles, which can be grabbed through them. As a
@@ -110,13 +113,14 @@ The owner's words leave these open, and this is what was decided.
 - A crew that's due a rest after its last stint still has it in its orders, up to the plan's end. A rest
   that runs past the forecast doesn't make the headline assume calm.
 - Unfinished districts are listed by name, however much is left in each.
+- With no damage, or no safe site, every crew stands by.
 
 ## What's proved
 
 These hold for the plan of every drill. They start from the most wind that the model allows each place,
 in each 10 minutes, on each of the five tracks and between them, and they stop at the plan that the
 page is handed. That those figures cover every track from far left to far right is only tested. Most
-are claims of `Plan` in site/src/rules/plan.stet.
+are claims of `Plan` in site/src/rules/plan.stet, or of `Repairs` in repairs.stet.
 
 - **Closing times.** Every district, ferry and depot is judged by the drill's own track, forecast
   error and limit for that kind of place. The most wind that it's allowed is below that limit until it
@@ -128,12 +132,23 @@ are claims of `Plan` in site/src/rules/plan.stet.
   leaves once any closure of that ferry is over. On every leg, the ferry and both ends are below their
   limits on the five tracks and between them.
 - **Journeys.** For each hardest-hit line, a site has an unbroken journey from its depot that sets out
-  once the line's worst wind has passed. No journey over the network's links that keeps the rules
-  arrives sooner, or as soon with less travel. A line is only out of reach if there's no such journey.
+  once the line's worst wind has passed, and ends within the forecast. No journey over the network's
+  links that keeps the rules arrives sooner, or as soon with less travel. A line is only out of reach
+  if there's no such journey.
   The search always ends (journey.stet), and a site's average arrival is that of the lines it reaches
   (staging.stet).
 - **Hardest-hit lines.** Each is damaged and listed once, worst first. A damaged line is only left out
   if the list is full of ones that are at least as bad.
+- **When power is back.** Every damaged district is listed, and no other. Its work is its damage in
+  crew-hours, rounded up, and what's left is that less its stints, which never add up to more. It has
+  a time just when they add up to exactly its work, and that's when the last of them ends. The total
+  that's left is 0 only if every district has a time, and the plan's finish is no earlier than any.
+- **A crew's orders** start at the recommended site, and are over by the plan's end. Each starts where
+  the last left the crew, and no sooner, and each leg gets its full time. No crew works more than 12
+  hours without a rest of 8 (crew.stet).
+- **Crews and closures.** A crew's depot never closes. Each district and ferry in an order has reopened
+  for good by the time that the order starts, so a crew never waits in a closed place either, and never
+  goes to one that reopens "Fri or later" (roster.stet).
 - **A place's status** is "closed" from its closing time to its reopening time, and at no other. It's
   never "reopened" with more of the limit's wind to come (site/src/status.stet).
 - **A district's lines** run to each of its piers and depots (islands.stet).
@@ -157,6 +172,11 @@ but the search ends.
 - That the wind is watched along the whole of every line and ferry route, that the network's links are
   just the roads, ferries and depots in the tables, and that those tables match the islands as drawn.
 - How a line's damage is added up, and that the list of the hardest-hit holds three.
+- Who goes where and when, how long each stint is, that a rest comes no sooner than it's due, when the
+  plan ends, and which number of crews is used. The repair proofs would allow a plan that did no work.
+  So each stint's crew, district, times and travel are compared with a slow, plain model
+  (repairs_model.tests), on the ready-made storms, on generated drills and on generated closures. The
+  order of the districts is checked against the owner's cases.
 - What each edit does to a waypoint.
 - All that the page draws and says, and its dragging, keys, undo and saving. For one drill whose five
   tracks differ, the whole briefing is compared with site/src/golden/briefing.txt, and the timetable
@@ -169,10 +189,13 @@ page opens on the first storm.
 
 ## The code
 
-site/src/rules has the model, with no vars or views. The state is in session.stet, editing.stet,
-playback.stet and inspection.stet. chart/ draws the map, and panels/ what's beside it.
+site/src/rules has the model, with no vars or views. For the repairs, atlas.stet finds the journeys,
+crew.stet keeps a crew's orders, roster.stet hands out the stints, and repairs.stet chooses the plan.
+The state is in session.stet, editing.stet, playback.stet and inspection.stet. chart/ draws the map,
+and panels/ what's beside it.
 
 It uses Stet's look, data_table, zoomable, undo, tabs, dialog, tooltips, shortcuts and icons. It
 leaves out extra/panes, since the chart's width follows from the window's height, which keeps the
 timeline in view. The ranked sites are a list that opens to show journeys, and so aren't a
-data_table, whose sorting would undo the ranking.
+data_table, whose sorting would undo the ranking. The crews are such a list too, and the damaged
+districts are a data_table with its sorting off.

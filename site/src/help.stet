@@ -36,6 +36,19 @@ pub view Help(on.close) {
         "most lines soonest comes first. A tie goes to less travel, and then to less wind."
       </li>
     </ul>
+    <h3>"Plan the repairs"</h3>
+    <ul>
+      <li>
+        "A district needs one crew-hour for each 30 km/h over its poles' rating for an hour, averaged "
+        "over the five tracks."
+      </li>
+      <li>
+        "From the recommended site, crews 1 to 3 go to the hardest-hit lines. Then each stint goes to "
+        "the crew that can start soonest. A crew rests for 8 hours after every 12 of work, and stands "
+        "by if the plan is better without it."
+      </li>
+      <li>"While the Repairs tab is open, the chart shows each crew by its number."</li>
+    </ul>
     <h3>"Keys"</h3>
     <p>"Tab to any handle, and move it with the arrow keys. Hold Shift to go further."</p>
     <shortcuts.Sheet commands={commands()}/>
