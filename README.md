@@ -43,6 +43,8 @@ Chromium. Running it needs Node 22.15 or later.
 5. Each crew's orders can be followed: it does one thing at a time, starts each where the last left it,
    and never works more than 12 hours between rests.
 6. No crew travels, waits, works or rests in a place while it's closed.
+7. The verdict, the repairs and the briefing are always about the same site.
+8. Choosing a site changes no closing time, no district's work and no site's rank.
 
 The brief leaves the rest open, and this is what was decided.
 
@@ -83,12 +85,33 @@ The brief leaves the rest open, and this is what was decided.
   two, so the recommended site may not reach it when another site does.
 - There's one saved drill. If its track isn't a ready-made one, choosing a ready-made storm asks
   first. Keep, or Escape, changes nothing. Replace loads the track, and Undo brings the old one back.
-  The forecast error, the limits and the number of crews stay as they are.
+  The forecast error, the limits, the number of crews and the chosen site stay as they are.
+
+### Choosing the site
+
+Crews stage at the chief's choice of the safe sites, or else at the recommended one, which ranks first.
+A new drill has no choice, and nor does one that was saved before there were choices.
+
+- **Stage here** chooses the site that's open in the list, even if it ranks first. Only opening a site
+  chooses nothing. **Follow the ranking** drops the choice, and only shows while there is one.
+- The verdict names the chosen site, and its reason begins with its rank. It's never called "simply the
+  calmest". The repairs and the briefing's journeys are from there.
+- The list marks it "Your choice", and has it open when the page loads. The chart highlights its depot.
+- The choice is saved with the drill, and making or dropping it is one step to undo. It stays through
+  any change to the storm, the forecast error, the limits or the crews.
+
+The owner's words leave these open, and this is what was decided.
+
+- **If the chosen site is ruled out,** rules 2 and 6 come first, and crews never stage there. The verdict,
+  the repairs, the briefing and the chart follow the ranking, and the reason begins "Your choice, Emba
+  wharf, is ruled out." The choice is kept, marked under "Ruled out", and used again as soon as the site
+  is safe. It can be dropped meanwhile.
+- Opening another site still shows its three journeys on the chart, except on the Repairs tab.
 
 ### Repairs
 
-Repairs are planned from the recommended site, for 3 to 12 crews. A new drill has 6, and so does one
-that was saved before there were repairs.
+Repairs are planned from the site where crews stage, for 3 to 12 crews. A new drill has 6, and so does
+one that was saved before there were repairs.
 
 - A district needs one crew-hour for each 30 km/h over its poles' rating for an hour, averaged over the
   five tracks, with the total rounded up. Crews can share a district.
