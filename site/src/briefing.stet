@@ -10,6 +10,7 @@ import ./wording
 
 pub fn briefing(drill: Drill, plan: Plan) -> Text {
   repairs = Repairs(plan, drill.crew_count)
+  basis = if plan.choice_rank() is none { "recommended" } else { "chosen" }
   sections = [
     "TYPHOON DRILL BRIEFING (AN EXERCISE)\n\n{wording.headline(plan)}. {wording.reason(plan, drill)}",
     section("The storm's waypoints", waypoints(drill)),
@@ -18,7 +19,7 @@ pub fn briefing(drill: Drill, plan: Plan) -> Text {
       "Safe sites, with average arrival",
       plan.sites.map(site => "{site.depot.label} {wording.average_text(site)}".trim()),
     ),
-    section("Journeys from the recommended site", journeys(plan)),
+    section("Journeys from the {basis} site", journeys(plan)),
     section("Repairs", [wording.repairs_headline(repairs)] + districts(repairs)),
     section("Crews' orders", orders(repairs)),
     section("Closing times, on any tested track", closures(plan)),
@@ -54,7 +55,7 @@ fn assumptions(drill: Drill) -> List<Text> {
 
 fn journeys(plan: Plan) -> List<Text> {
   var lines = List<Text>()
-  site = plan.recommended() else return lines
+  site = plan.staging_site() else return lines
   for index, target in plan.targets {
     lines.push("To {target.district.label}: {wording.arrival_text(site.journeys[index])}")
     journey = site.journeys[index] else continue

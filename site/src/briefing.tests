@@ -1,4 +1,5 @@
 import test_tabs { css, open_tab }
+import ./rules/islands { Depot }
 import ./rules/samples { lingering_drill, uncertain_drill }
 import ./rules/scenarios { Scenario }
 import ./rules/survey { Limits }
@@ -120,4 +121,30 @@ test "the briefing says which storm it's for, and has the repairs that the tab s
   }
 
   expect tab.downloads()[1].text().contains("{shown}  Crew 12: Stands by\n\n")
+}
+
+fn crossing_briefing(choice: Depot?) -> Text {
+  drill = Drill { track: Scenario.crossing.track(), error: 25, choice }
+  briefing(drill, Plan(drill))
+}
+
+test "the briefing has the chosen site's verdict, journeys and repairs" {
+  text = crossing_briefing(:emba_wharf)
+  expect text.lines()[2]
+    == "Stage crews at Emba wharf. Your choice, ranked 4 of 5. It stays below 60 km/h on all 5 tested "
+      + "tracks and between them. Crews reach the 3 hardest-hit lines by Wed 21:00."
+  expect text.contains("\nJourneys from the chosen site\n") and not text.contains("recommended")
+  expect text.lines().filter(line => line.starts_with("  To "))
+    == ["  To Faro: Wed 21:00", "  To Lomi: Wed 16:00", "  To Galang: Wed 14:00"]
+  expect text.contains("""
+    Repairs
+      With 6 crews, all power is back by Fri 12:00. This assumes calm after the forecast ends.
+      Hinala: 12 crew-hours, power back Thu 00:00
+    """)
+}
+
+test "a choice that's ruled out changes only the briefing's reason" {
+  lead = "Your choice, Galang works, is ruled out. Pandi camp ranks first. "
+  expect crossing_briefing(:galang_works)
+    == crossing_briefing(none).replace("It stays below", "{lead}It stays below")
 }

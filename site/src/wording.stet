@@ -10,7 +10,7 @@ import ./rules/repairs { Repair, Repairs }
 import ./rules/staging { Site }
 
 pub fn headline(plan: Plan) -> Text {
-  site = plan.recommended() else return "No staging site is safe"
+  site = plan.staging_site() else return "No staging site is safe"
   "Stage crews at {site.depot.label}"
 }
 
@@ -19,9 +19,10 @@ const still_stormy = "The forecast ends with the storm still over the islands"
 pub fn reason(plan: Plan, drill: Drill) -> Text {
   limit = drill.limits.crews
   ends_in_storm = plan.survey.ends_in_storm()
-  site = plan.recommended() else {
+  lead = standing_of_choice(plan)
+  site = plan.staging_site() else {
     warning = if ends_in_storm { " {still_stormy}." } else { "" }
-    return "Every depot gets {limit} km/h or more on at least one tested track. Hold crews off the islands.{warning}"
+    return "{lead}Every depot gets {limit} km/h or more on at least one tested track. Hold crews off the islands.{warning}"
   }
 
   warning = if ends_in_storm {
@@ -30,17 +31,33 @@ pub fn reason(plan: Plan, drill: Drill) -> Text {
     ""
   }
 
-  "It stays below {limit} km/h on all {Shift.all.size} tested tracks and between them. {prospects(site)}{warning}"
+  outlook = prospects(site, is_chosen: site.depot == plan.choice)
+  "{lead}It stays below {limit} km/h on all {Shift.all.size} tested tracks and between them. {outlook}{warning}"
 }
 
-fn prospects(site: Site) -> Text {
+// What the reason begins with. It's empty if the chief has made no choice.
+fn standing_of_choice(plan: Plan) -> Text {
+  choice = plan.choice else return ""
+  if plan.choice_rank() is some(rank) { return "Your choice, ranked {rank} of {plan.sites.size}. " }
+  ruled_out = "Your choice, {choice.label}, is ruled out. "
+  first = plan.recommended() else return ruled_out
+  "{ruled_out}{first.depot.label} ranks first. "
+}
+
+fn prospects(site: Site, is_chosen: Bool = false) -> Text {
   count = site.journeys.size
   if count == 0 {
+    if is_chosen { return "No line is damaged." }
     return "No line is damaged, so this is simply the calmest depot."
   }
 
-  latest = site.journeys.filter_map(journey => journey?.arrives()).max()
-    else return "No site can reach a damaged line before the forecast ends, so this is simply the calmest."
+  latest = site.journeys.filter_map(journey => journey?.arrives()).max() else {
+    if is_chosen {
+      return "From here, crews can't reach a hardest-hit line before the forecast ends."
+    }
+
+    return "No site can reach a damaged line before the forecast ends, so this is simply the calmest."
+  }
 
   lines = if count == 1 { "the one damaged line" } else { "the {count} hardest-hit lines" }
   share = if site.reached_count() == count { "" } else { "{site.reached_count()} of " }

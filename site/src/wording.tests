@@ -1,6 +1,6 @@
 import ./rules/damage { hardest_hit }
 import ./rules/islands { Place }
-import ./rules/samples { closed_until }
+import ./rules/samples { closed_until, harmless_drill }
 import ./rules/scenarios { Scenario }
 import ./rules/survey { Limits }
 import ./rules/staging { rank_sites }
@@ -48,4 +48,36 @@ test "a rest that the plan's end cuts short doesn't read as a short one" {
   rest = Order { duty: :rest(:jari), starts: 165, ends: 168 }
   expect order_times(rest) == "Sun 21:00 to Sun 24:00"
   expect order_text(rest) == "Rest at Jari, past the plan's end"
+}
+
+const stays_below = "It stays below 60 km/h on all 5 tested tracks and between them."
+
+fn verdict(drill: Drill) -> Text {
+  plan = Plan(drill)
+  "{headline(plan)}. {reason(plan, drill)}"
+}
+
+test "a chosen site isn't called the calmest, even when it is" {
+  drill = harmless_drill()
+  calmest = Plan(drill).sites[0].depot
+  expect verdict(drill).ends_with("so this is simply the calmest depot.")
+  expect verdict(Drill { ..drill, choice: calmest })
+    == "Stage crews at {calmest.label}. Your choice, ranked 1 of 6. {stays_below} No line is damaged."
+}
+
+test "a choice that's ruled out is named as such, before the verdict that the ranking gives" {
+  drill = Drill { track: Scenario.crossing.track(), error: 25, choice: :galang_works }
+  expect verdict(drill)
+    == "Stage crews at Pandi camp. Your choice, Galang works, is ruled out. Pandi camp ranks first. "
+      + "{stays_below} Crews reach the 3 hardest-hit lines by Wed 21:00."
+  expect verdict(Drill { ..harmless_drill(), choice: :pandi_camp }).ends_with(
+    "ranks first. {stays_below} No line is damaged, so this is simply the calmest depot."
+  )
+}
+
+test "a choice doesn't stage crews when no site is safe" {
+  limits = Limits { crews: 40 }
+  expect verdict(Drill { track: Scenario.giant.track(), error: 80, limits, choice: :emba_wharf })
+    == "No staging site is safe. Your choice, Emba wharf, is ruled out. "
+      + "Every depot gets 40 km/h or more on at least one tested track. Hold crews off the islands."
 }

@@ -1,4 +1,4 @@
-// The recommendation, and under it a tab for each panel.
+// The verdict, and under it a tab for each panel.
 import icons { Icon }
 import widgets/tabs
 import ../inspection { Panel }
@@ -11,7 +11,7 @@ import ./sites { Sites }
 import ./timetable { Timetable }
 
 pub view Panels() {
-  live is_safe = session.plan.recommended() is not none
+  live is_safe = session.plan.staging_site() is not none
 
   <aside aria-label="The plan">
     <div class="verdict" class.is-open={@is_safe} class.is-closed={not @is_safe}>

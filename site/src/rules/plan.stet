@@ -21,12 +21,13 @@ pub const fewest_crews = 3
 pub const most_crews = 12
 pub type CrewCount = Int where fewest_crews <= it <= most_crews
 
-// All that the chief chooses.
+// All that the chief chooses. `choice` is where to stage, or none to follow the ranking.
 pub data Drill {
   track: Track,
   error: ForecastError,
   limits: Limits = Limits {},
   crew_count: CrewCount = 6,
+  choice: Depot? = none,
 }
 
 pub Drill is Json
@@ -38,6 +39,7 @@ pub type Plan {
   pub readonly survey: Survey,
   pub readonly targets: List<Target>,
   pub readonly sites: List<Site>,
+  pub readonly choice: Depot?,
 }
   claim are_hardest_hit(@targets, @survey)
   claim every site in @sites { site.serves(@targets, @survey) }
@@ -154,7 +156,7 @@ pub fn Plan.new(drill: Drill) -> Plan {
     if is_safe(leg.link, leg.departs, survey) { drill.permits(leg) and has_open_ferry(leg, survey) }
   }
 
-  Plan { courses, survey, targets, sites }
+  Plan { courses, survey, targets, sites, choice: drill.choice }
 }
 
 proof fn has_each_track(drill: Drill, courses: [Course], place: Place, exposure: Exposure) {
@@ -189,4 +191,14 @@ pub fn Plan.recommended(self) -> read Site? {
   }
 
   @sites.first()
+}
+
+// The chosen site's rank, from 1. It's none if there's no choice, or if the choice is ruled out.
+pub fn Plan.choice_rank(self) -> Int? {
+  @sites.find_where(site => site.depot == @choice).map(index => index + 1)
+}
+
+// Where the crews stage. The verdict, the repairs and the briefing all take their site from here.
+pub fn Plan.staging_site(self) -> read Site? {
+  if @choice_rank() is some(rank) { @sites[rank - 1] } else { @recommended() }
 }

@@ -44,15 +44,15 @@ pub fn Repairs.new(plan: Plan, crew_count: CrewCount) -> Repairs {
     repair.work == work_needed(repair.district, plan.survey)
   }
 
-  // The crews start at the recommended site, are never anywhere that's closed, and stop in time.
+  // The crews start at the staging site, are never anywhere that's closed, and stop in time.
   claim result.crews.size == if plan.sites.is_empty() { 0 } else { crew_count }
   claim every crew in result.crews {
-    crew.base == plan.recommended()?.depot
+    crew.base == plan.staging_site()?.depot
       and stays_clear(crew, plan.survey)
       and crew.deadline == result.deadline
   }
 
-  crews = if plan.recommended() is some(site) { best_crews(site, plan, crew_count) } else { [] }
+  crews = if plan.staging_site() is some(site) { best_crews(site, plan, crew_count) } else { [] }
   districts = District.all
     .map(district => repair_of(district, work_needed(district, plan.survey), crews))
     .filter(repair => repair.work > 0)

@@ -1,4 +1,5 @@
 import ./clock { hour_text }
+import ./islands { Depot }
 import ./plan { Drill, ForecastError }
 import ./repairs_model { Model, stints_of }
 import ./samples { Stops, harmless_drill, lingering_drill, orders_text, track_of, uncertain_drill }
@@ -109,14 +110,20 @@ test "with no damage every crew stands by" {
   expect repairs.districts.is_empty() and standing_by(repairs) == [1, 2, 3, 4]
 }
 
-fn expect_as_modeled(plan: Plan, crew_count: CrewCount) {
+fn expect_as_modeled(drill: Drill, crew_count: CrewCount) {
+  plan = Plan(drill)
   repairs = Repairs(plan, crew_count)
-  site = plan.recommended() else {
+  best = plan.recommended() else {
     expect repairs.crews.is_empty()
     return
   }
 
-  var model = Model(plan.survey, site.depot)
+  base = match drill.choice {
+    some(depot) if plan.survey.at(:depot(depot)).closure is none => depot
+    else => best.depot
+  }
+
+  var model = Model(plan.survey, base)
   expect repairs.crews.size == crew_count
   expect stints_of(repairs.crews)
     == model.best_stints(plan.targets.map(target => target.district), crew_count)
@@ -124,11 +131,18 @@ fn expect_as_modeled(plan: Plan, crew_count: CrewCount) {
 
 test "on each ready-made storm, the plan is that of a plain model" {
   set_time_limit(120s)
-  expect_as_modeled(plan_of(Scenario.all[each(0..Scenario.all.size)], error: each(0, 40)), 12)
+  track = Scenario.all[each(0..Scenario.all.size)].track()
+  expect_as_modeled(Drill { track, error: each(0, 40) }, 12)
+}
+
+test "whichever depot is chosen, and whether or not it's safe, the plan is that of a plain model" {
+  set_time_limit(120s)
+  drill = each(Drill { track: Scenario.crossing.track(), error: 25 }, lingering_drill())
+  expect_as_modeled(Drill { ..drill, choice: Depot.all[each(0..Depot.all.size)] }, 6)
 }
 
 test "the plan in the golden briefing is that of a plain model" {
-  expect_as_modeled(Plan(uncertain_drill()), 6)
+  expect_as_modeled(uncertain_drill(), 6)
 }
 
 test "any drill's plan is that of a plain model" (
@@ -136,9 +150,10 @@ test "any drill's plan is that of a plain model" (
   error: ForecastError,
   limits: Limits,
   crew_count: CrewCount,
+  choice: Depot?,
 ) {
   set_time_limit(120s)
-  expect_as_modeled(Plan(Drill { track: track_of(stops), error, limits }), crew_count)
+  expect_as_modeled(Drill { track: track_of(stops), error, limits, choice }, crew_count)
 }
 
 test "an extra crew never leaves more work, or as much and a later finish" {
