@@ -1,7 +1,8 @@
-// Which waypoint is chosen, and the drags and keys that change the track.
+// Which waypoint is chosen, and the drags, keys and buttons that change the drill.
 import ./playback
 import ./rules/geometry { Point }
 import ./rules/handle { Handle, drag }
+import ./rules/islands { Depot }
 import ./rules/plan { Drill }
 import ./rules/scenarios { Scenario }
 import ./rules/track { Track }
@@ -112,10 +113,17 @@ pub fn remove_focused(index: Size, event: KeyEvent) {
   remove_waypoint()
 }
 
-// The chief's limits, forecast error and crews stay as they are.
+// The chief's limits, forecast error, crews and chosen site stay as they are.
 pub fn load(scenario: Scenario) {
   session.apply((edit drill) => drill.track = scenario.track())
   choose(2)
+}
+
+// With none, the crews go back to following the ranking.
+pub fn stage_at(choice: Depot?) {
+  if @held is not none { return }
+  session.keep_draft()
+  session.apply((edit drill) => drill.choice = choice)
 }
 
 fn pointer_position(event: PointerEvent) -> Point { Point { x: event.client_x, y: event.client_y } }

@@ -14,15 +14,15 @@ pub var panel = Panel.staging
 pub var place: Place? = none
 var wanted_depot: Depot? = none
 
-// The site whose journeys are shown. If the one that was asked for is ruled out, it's the best.
+// The site whose journeys are shown. It's the staging site, unless another safe one was asked for.
 pub live site: Site? = session.plan.sites.first_where(site => site.depot == @wanted_depot)
-  else session.plan.recommended()
+  else session.plan.staging_site()
 
 pub fn show_panel(chosen: Panel) { @panel = chosen }
 
-// Choosing the recommended site goes back to following the recommendation.
+// Opening the staging site goes back to showing wherever the crews stage.
 pub fn show_site(depot: Depot) {
-  @wanted_depot = if session.plan.recommended()?.depot == depot { none } else { depot }
+  @wanted_depot = if session.plan.staging_site()?.depot == depot { none } else { depot }
 }
 
 pub fn show_place(chosen: Place) {

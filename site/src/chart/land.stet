@@ -91,7 +91,7 @@ view DepotMark(depot: Depot) {
     place={:depot(depot)}
     class="depot"
     data-tip={tip(:depot(depot))}
-    class.best={@position == 0}
+    class.best={session.plan.staging_site()?.depot == depot}
     data-place={depot.name}
     transform="translate({depot.position.x} {depot.position.y})"
   >

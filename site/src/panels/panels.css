@@ -23,6 +23,10 @@ aside {
 .verdict h2 { margin: 0; font-size: 1.3rem; }
 .verdict p { margin: 0; color: #c5d6e6; font-size: 0.92rem; }
 
+/* The verdict makes room for its button, so that the panel below keeps most of its height. */
+.verdict:has(.follow) { row-gap: 0; padding-block: 0.55rem; }
+.follow { grid-column: 2; justify-self: start; font-size: 0.92rem; }
+
 aside :global([role="tablist"]) { flex: none; padding: 0 1rem; }
 .panel { position: relative; flex: 1; min-height: 0; margin: 0; padding: 0 1rem 1rem; overflow-y: auto; }
 

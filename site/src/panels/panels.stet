@@ -1,6 +1,7 @@
 // The verdict, and under it a tab for each panel.
 import icons { Icon }
 import widgets/tabs
+import ../editing
 import ../inspection { Panel }
 import ../session
 import ../wording
@@ -14,10 +15,14 @@ pub view Panels() {
   live is_safe = session.plan.staging_site() is not none
 
   <aside aria-label="The plan">
-    <div class="verdict" class.is-open={@is_safe} class.is-closed={not @is_safe}>
+    // The verdict takes the focus when its button goes.
+    <div class="verdict" tabindex="-1" class.is-open={@is_safe} class.is-closed={not @is_safe}>
       <Icon name={if @is_safe { icons.shield_check } else { icons.triangle_alert }}/>
       <h2 aria-live="polite">{wording.headline(session.plan)}</h2>
       <p>{wording.reason(session.plan, session.drill)}</p>
+      if session.plan.choice is not none {
+        <button class="link follow" on.click={editing.stage_at(none)}>"Follow the ranking"</button>
+      }
     </div>
     <tabs.Tabs
       id="panels"

@@ -33,6 +33,15 @@ h3 small { font: inherit; }
 
 .best .rank { background: var(--open); color: #06201a; }
 
+.choice { padding: 0 0.45rem; border-radius: 1rem; background: var(--open); color: #06201a; font-size: 0.72rem; font-weight: 700; line-height: 1.3; }
+
+/* The mark sits on the row's border, since a row can be too full to hold it. */
+.sites li.chosen:has(> .site) { position: relative; border-color: var(--open); }
+.chosen .choice { position: absolute; top: -0.5rem; left: 2.65rem; pointer-events: none; }
+.ruled-out .choice { margin-right: auto; background: var(--closed); }
+
+.stage-here { display: flex; min-height: 1.6rem; margin: 0.1rem 0 0 2.65rem; padding-block: 0; border: 1px solid var(--muted-foreground); }
+
 .trip { margin: 0 0.6rem 0 2.65rem; padding: 0; border: 0; font-size: 0.9rem; }
 .trip summary { display: flex; gap: 0.5rem; min-height: 0; padding: 0.18rem 0; color: var(--crew); font-weight: 500; }
 .arrival { flex: 1; text-align: right; color: var(--muted-foreground); font-weight: 400; }

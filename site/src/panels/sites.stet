@@ -1,4 +1,5 @@
 // The hardest-hit lines, and the staging sites in order of how soon they reach them.
+import ../editing
 import ../inspection
 import ../rules/islands { Depot }
 import ../rules/journey { Journey }
@@ -25,6 +26,7 @@ pub view Sites() {
       for depot in @ruled_out {
         <li>
           <b>{depot.label}</b>
+          if @plan.choice == depot { <ChoiceMark/> }
           <small>{wording.closing_tracks_text(@plan.survey.at(:depot(depot)))}</small>
         </li>
       }
@@ -57,8 +59,15 @@ view Targets() {
 
 view SiteRow(rank: Int, site: Site) {
   live is_shown = inspection.site?.depot == site.depot
+  live is_chosen = session.plan.choice == site.depot
 
-  <li class.shown={@is_shown} class.best={rank == 1}>
+  // The list then follows the crews, so an undo opens the site that it brings back.
+  fn stage_here() {
+    editing.stage_at(site.depot)
+    inspection.show_site(site.depot)
+  }
+
+  <li class.shown={@is_shown} class.best={rank == 1} class.chosen={@is_chosen}>
     <button
       class="plain site"
       aria-label={site.depot.label}
@@ -70,13 +79,21 @@ view SiteRow(rank: Int, site: Site) {
       <small>"peak {site.peak} km/h"</small>
       <span class="average">{wording.average_text(site)}</span>
     </button>
+    if @is_chosen { <ChoiceMark/> }
     if @is_shown {
       for index, target in session.plan.targets key target.district {
         <Trip crew={index} to={target.district.label} journey={site.journeys[index]}/>
       }
+
+      // A button that was `disabled` once pressed would lose the keyboard's focus.
+      <button class="small stage-here" aria-disabled={@is_chosen} on.click={stage_here()}>
+        "Stage here"
+      </button>
     }
   </li>
 }
+
+view ChoiceMark() { <span class="choice">"Your choice"</span> }
 
 view Trip(crew: Size, to: Str, journey: Journey?) {
   <details class="trip crew-{crew}" name="trip">
