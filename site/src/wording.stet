@@ -5,13 +5,20 @@ import ./rules/crew { Order, rest_hours }
 import ./rules/damage { Target }
 import ./rules/exposure { Exposure }
 import ./rules/journey { Journey, Link }
-import ./rules/plan { Drill, Plan }
+import ./rules/plan { CrewCount, Drill, Plan }
 import ./rules/repairs { Repair, Repairs }
 import ./rules/staging { Site }
 
 pub fn headline(plan: Plan) -> Text {
   site = plan.staging_site() else return "No staging site is safe"
   "Stage crews at {site.depot.label}"
+}
+
+// The verdict names the depot that every crew in the repair plan sets out from.
+pub proof fn names_the_crews_base(plan: Plan, crew_count: CrewCount) {
+  claim if Repairs.new(plan, crew_count) returns repairs {
+    every crew in repairs.crews { headline(plan) == "Stage crews at {crew.base.label}" }
+  }
 }
 
 const still_stormy = "The forecast ends with the storm still over the islands"

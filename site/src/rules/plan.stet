@@ -4,9 +4,9 @@ import ./clock { Hour, forecast_hours, steps_per_hour }
 import ./closure { Closure }
 import ./cone { Cone }
 import ./course { Course, Shift }
-import ./damage { Target, are_hardest_hit, hardest_hit }
+import ./damage { Target, are_hardest_hit, hardest_hit, work_needed }
 import ./exposure { Exposure }
-import ./islands { Depot, Place }
+import ./islands { Depot, District, Place }
 import ./journey { Leg, is_safe, island_of, sails_between }
 import ./staging { Site, are_ranked, rank_sites }
 import ./survey { Limits, Survey, winds_at }
@@ -115,6 +115,7 @@ pub fn Plan.new(drill: Drill) -> Plan {
   // The tracks that are drawn, and the winds and limits that are surveyed, are this drill's.
   claim identical(result.courses, Shift.all.map(shift => Course(drill.track, shift, drill.error)))
   claim every place: Place { drill.gives(place, result.survey.at(place)) }
+  claim result.choice == drill.choice
 
   // Closing times round earlier and reopening times round later, by less than an hour.
   claim every place: Place { drill.calls_for(place, result.survey.at(place).closure) }
@@ -195,10 +196,43 @@ pub fn Plan.recommended(self) -> read Site? {
 
 // The chosen site's rank, from 1. It's none if there's no choice, or if the choice is ruled out.
 pub fn Plan.choice_rank(self) -> Int? {
+  claim (result is none) == @sites.all(site => site.depot != @choice)
+  claim if result is some(rank) {
+    1 <= rank <= @sites.size and @sites[rank - 1].depot == @choice
+  }
+
   @sites.find_where(site => site.depot == @choice).map(index => index + 1)
 }
 
 // Where the crews stage. The verdict, the repairs and the briefing all take their site from here.
 pub fn Plan.staging_site(self) -> read Site? {
+  claim if @sites.any(site => site.depot == @choice) {
+    result?.depot == @choice
+  } else {
+    result == @recommended()
+  }
+
+  // No choice puts crews at a depot that closes, or leaves them without a site while one is safe.
+  claim if result is some(site) {
+    @sites.has(site) and @survey.at(:depot(site.depot)).closure is none
+  }
+
+  claim (result is none) == @sites.is_empty()
+
   if @choice_rank() is some(rank) { @sites[rank - 1] } else { @recommended() }
+}
+
+// Choosing a site changes no closing time, no district's work and no site's rank.
+pub proof fn choosing_changes_nothing_else(drill: Drill, choice: Depot?) {
+  spec before = Plan(drill)
+  spec after = Plan(Drill { ..drill, choice })
+  claim every place: Place {
+    after.survey.at(place).closure == before.survey.at(place).closure
+  }
+
+  claim every district: District {
+    work_needed(district, after.survey) == work_needed(district, before.survey)
+  }
+
+  claim after.sites == before.sites
 }
