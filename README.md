@@ -18,10 +18,10 @@ Chromium. Running it needs Node 22.15 or later.
   diamonds set how far gales reach in each quadrant.
 - On the timeline, drag a waypoint sideways for its timing, and up or down for its strength.
 - Press Play to watch the islands close and the crews follow the storm in.
-- **Staging** ranks the depots and lists each journey. **Closing times** has every place, and a
-  click on one shows its wind on each of the five tracks, and the most on any track. **Storm and
-  limits** has the forecast error, the wind limits, and sliders that also reach a diamond that's off
-  the chart.
+- **Staging** ranks the depots, lists each journey, and lets you choose where to stage. **Closing
+  times** has every place, and a click on one shows its wind on each of the five tracks, and the most
+  on any track. **Storm and limits** has the forecast error, the wind limits, and sliders that also
+  reach a diamond that's off the chart.
 - **Repairs** sets the number of crews, and says when each district's power is back. A crew's bar opens
   to show its orders. While that tab is open, the chart shows every crew by number from when it sets
   out, and crews that are together share a mark. The repairs are hidden while the storm is dragged.
@@ -107,6 +107,8 @@ The owner's words leave these open, and this is what was decided.
   wharf, is ruled out." The choice is kept, marked under "Ruled out", and used again as soon as the site
   is safe. It can be dropped meanwhile.
 - Opening another site still shows its three journeys on the chart, except on the Repairs tab.
+- On the site that's already chosen, **Stage here** is dimmed and does nothing. Neither button does
+  anything while a handle is held.
 
 ### Repairs
 
@@ -151,6 +153,11 @@ are claims of `Plan` in site/src/rules/plan.stet, or of `Repairs` in repairs.ste
 - **Sites.** A depot is ranked if, and only if, it stays below the crews' limit on the five tracks and
   between them for the whole forecast. Each is ranked once, in the order given above. If any is ranked,
   one is recommended, and no other is better.
+- **The chosen site.** Crews stage at the drill's choice if it's ranked, and otherwise at the recommended
+  site, so never at a depot that closes. Choosing changes no closing time, no district's work and no
+  site's rank. The verdict's headline names the depot that every crew of the repair plan starts from
+  (site/src/wording.stet). That the verdict's reason and the briefing are about that site too is only
+  tested, though they take it from the same function.
 - **Ferries.** Every leg that ends on another island is on a ferry that joins its two ends, and
   leaves once any closure of that ferry is over. On every leg, the ferry and both ends are below their
   limits on the five tracks and between them.
@@ -166,9 +173,9 @@ are claims of `Plan` in site/src/rules/plan.stet, or of `Repairs` in repairs.ste
   crew-hours, rounded up, and what's left is that less its stints, which never add up to more. It has
   a time just when they add up to exactly its work, and that's when the last of them ends. The total
   that's left is 0 only if every district has a time, and the plan's finish is no earlier than any.
-- **A crew's orders** start at the recommended site, and are over by the plan's end. Each starts where
-  the last left the crew, and no sooner, and each leg gets its full time. No crew works more than 12
-  hours without a rest of 8 (crew.stet).
+- **A crew's orders** start at the site where crews stage, and are over by the plan's end. Each starts
+  where the last left the crew, and no sooner, and each leg gets its full time. No crew works more than
+  12 hours without a rest of 8 (crew.stet).
 - **Crews and closures.** A crew's depot never closes. Each district and ferry in an order has reopened
   for good by the time that the order starts, so a crew never waits in a closed place either, and never
   goes to one that reopens "Fri or later" (roster.stet).
@@ -198,8 +205,8 @@ but the search ends.
 - Who goes where and when, how long each stint is, that a rest comes no sooner than it's due, when the
   plan ends, and which number of crews is used. The repair proofs would allow a plan that did no work.
   So each stint's crew, district, times and travel are compared with a slow, plain model
-  (repairs_model.tests), on the ready-made storms, on generated drills and on generated closures. The
-  order of the districts is checked against the owner's cases.
+  (repairs_model.tests), on the ready-made storms, on generated drills and choices of site, and on
+  generated closures. The order of the districts is checked against the owner's cases.
 - What each edit does to a waypoint.
 - All that the page draws and says, and its dragging, keys, undo and saving. For one drill whose five
   tracks differ, the whole briefing is compared with site/src/golden/briefing.txt, and the timetable
@@ -207,8 +214,8 @@ but the search ends.
 
 ## What's checked as it runs
 
-A saved drill is checked when it's read. If its track is out of order or a number is out of range, the
-page opens on the first storm.
+A saved drill is checked when it's read. If its track is out of order, a number is out of range or its
+choice isn't a depot, the page opens on the first storm.
 
 ## The code
 

@@ -237,6 +237,15 @@ test "a press in the middle of a drag chooses nothing, and doesn't lose the drag
   expect saved_drill(tab).choice is none and saved_drill(tab).track.waypoints[4].x == 650
 }
 
+test "a saved choice is read by its depot's name, and a drill with any other name is refused" {
+  (name, storm) = each(("mirra_mill", "giant"), ("nowhere", "crossing"))
+  tab = open_blank_tab()
+  track = json.encode(Scenario.giant.track())
+  tab.store(:local, "drill", `{"track":` + track + `,"error":25,"choice":"` + name + `"}`)
+  tab.visit("/")
+  expect tab.value("Storm") == storm and tab.is_visible(follow) == (name == "mirra_mill")
+}
+
 test "a choice that's made in another tab shows in this one" {
   tab = open_tab("/")
   _ = staged_at("Emba wharf")

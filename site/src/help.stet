@@ -35,6 +35,10 @@ pub view Help(on.close) {
         "Only a depot that stays below the limit on every track is ranked. The one that reaches the "
         "most lines soonest comes first. A tie goes to less travel, and then to less wind."
       </li>
+      <li>
+        "To stage at a site of your choice, open it and press Stage here. It stays chosen until you "
+        "press Follow the ranking. While a storm rules it out, crews stage at the site that ranks first."
+      </li>
     </ul>
     <h3>"Plan the repairs"</h3>
     <ul>
@@ -43,7 +47,7 @@ pub view Help(on.close) {
         "over the five tracks."
       </li>
       <li>
-        "From the recommended site, crews 1 to 3 go to the hardest-hit lines. Then each stint goes to "
+        "From the staging site, crews 1 to 3 go to the hardest-hit lines. Then each stint goes to "
         "the crew that can start soonest. A crew rests for 8 hours after every 12 of work, and stands "
         "by if the plan is better without it."
       </li>
