@@ -142,54 +142,64 @@ The owner's words leave these open, and this is what was decided.
 
 ## What's proved
 
-These hold for the plan of every drill. They start from the most wind that the model allows each place,
-in each 10 minutes, on each of the five tracks and between them, and they stop at the plan that the
-page is handed. That those figures cover every track from far left to far right is only tested. Most
-are claims of `Plan` in site/src/rules/plan.stet, or of `Repairs` in repairs.stet.
+These hold for the plan of every drill. Most are claims of `Plan` in site/src/rules/plan.stet, or of
+`Repairs` in repairs.stet. They share these gaps:
+
+- "The wind" below is the model's figure for the most that a place can get in each 10 minutes, on the
+  five tracks and between them. That no tested track brings more is only tested.
+- Nothing is proved about the wind after Fri 00:00, when the forecast ends. Repairs and their journeys
+  that run later assume calm.
+- Damage is only counted on the five tracks, so a district that's hit between them can count as
+  undamaged.
+- The proofs are about the plan that's worked out. What the page and the briefing say of it is only
+  tested, apart from the verdict's headline and a place's status.
+- They don't show that the code never panics, or that it always finishes. Only the search for a journey
+  is proved to end.
+
+Closures and staging:
 
 - **Closing times.** Every district, ferry and depot is judged by the drill's own track, forecast
-  error and limit for that kind of place. The most wind that it's allowed is below that limit until it
-  closes and from when it reopens, and reaches it in both the first and the last hour that it's closed.
-- **Sites.** A depot is ranked if, and only if, it stays below the crews' limit on the five tracks and
-  between them for the whole forecast. Each is ranked once, in the order given above. If any is ranked,
-  one is recommended, and no other is better.
-- **The chosen site.** Crews stage at the drill's choice if it's ranked, and otherwise at the recommended
-  site, so never at a depot that closes. Choosing changes no closing time, no district's work and no
-  site's rank. The verdict's headline names the depot that every crew of the repair plan starts from
-  (site/src/wording.stet). That the verdict's reason and the briefing are about that site too is only
-  tested, though they take it from the same function.
-- **Ferries.** Every leg that ends on another island is on a ferry that joins its two ends, and
-  leaves once any closure of that ferry is over. On every leg, the ferry and both ends are below their
-  limits on the five tracks and between them.
-- **Journeys.** For each hardest-hit line, a site has an unbroken journey from its depot that sets out
-  once the line's worst wind has passed, and ends within the forecast. No journey over the network's
-  links that keeps the rules arrives sooner, or as soon with less travel. A line is only out of reach
-  if there's no such journey.
-  The search always ends (journey.stet), and a site's average arrival is that of the lines it reaches
-  (staging.stet).
-- **Hardest-hit lines.** Each is damaged and listed once, worst first. A damaged line is only left out
-  if the list is full of ones that are at least as bad.
-- **When power is back.** Every damaged district is listed, and no other. Its work is its damage in
-  crew-hours, rounded up, and what's left is that less its stints, which never add up to more. It has
-  a time just when they add up to exactly its work, and that's when the last of them ends. The total
-  that's left is 0 only if every district has a time, and the plan's finish is no earlier than any.
-- **A crew's orders** start at the site where crews stage, and are over by the plan's end. Each starts
-  where the last left the crew, and no sooner, and each leg gets its full time. No crew works more than
-  12 hours without a rest of 8 (crew.stet).
-- **Crews and closures.** A crew's depot never closes. Each district and ferry in an order has reopened
-  for good by the time that the order starts, so a crew never waits in a closed place either, and never
-  goes to one that reopens "Fri or later" (roster.stet).
+  error and limit for that kind of place. The wind is below that limit until the place closes, and from
+  when it reopens. It reaches the limit in both the first and the last hour that the place is closed.
 - **A place's status** is "closed" from its closing time to its reopening time, and at no other. It's
   never "reopened" with more of the limit's wind to come (site/src/status.stet).
+- **Sites.** A depot is ranked if, and only if, its wind stays below the crews' limit. Each is ranked
+  once, in the order that "The rules" gives. If any is ranked, one is recommended, and no other is better.
+- **The chosen site.** Crews stage at the chief's choice if it's ranked, and otherwise at the recommended
+  site, so never at a depot that closes. Choosing changes no closing time, no district's work and no
+  site's rank. The verdict's headline names the depot that every repair crew starts from
+  (site/src/wording.stet). That the verdict's reason and the briefing are about that site is only tested.
+- **Hardest-hit lines.** Each is damaged and listed once, worst first. A damaged line is only left out
+  if the list is full of ones that are at least as bad.
+- **The Staging tab's journeys.** Each runs unbroken from the depot to a hardest-hit line, sets out once
+  that line's worst wind has passed, and ends within the forecast. No journey that keeps the rules
+  arrives sooner, or as soon with less travel. A line is only out of reach if no journey keeps them. A
+  site's average arrival is that of the lines it reaches (journey.stet and staging.stet).
+- **Ferries.** A crew only gets to another island on a ferry that runs there, and only once any closure
+  of that ferry is over. On every leg, the wind is below the limit at both ends, and on the ferry.
+
+Repairs:
+
+- **When power is back.** Every damaged district is listed, and no other. Its work is its damage in
+  crew-hours, rounded up, and its stints never add up to more. If they add up to all of it, its power is
+  back when the last one ends. Otherwise it has no time, and the rest of its work is left. The plan only
+  has no work left if every district is back, and it never finishes before one of them is. With a crews'
+  limit above the poles' rating, power can be called back before the damaging wind is over.
+- **A crew's orders** start at the site where crews stage, and are over by the plan's end. Each starts
+  where the last left the crew, once that one is over, and each leg gets its full time. No crew works
+  more than 12 hours without a rest of 8 (crew.stet).
+- **Crews and closures.** A crew only uses a district or a ferry that stays open for the rest of the
+  forecast. So it never waits in a closed place either, and never goes to one that reopens "Fri or
+  later" (roster.stet).
+
+The islands and the storm:
+
 - **A district's lines** run to each of its piers and depots (islands.stet).
 - **A track,** however it's edited, keeps its waypoints in order of time and spans the forecast
   (track.stet).
-- **A chief's own storm.** The page only loads a ready-made storm after a yes, or after finding that
-  the saved track is a ready-made one (site/src/app.stet). That the question is worded and answered as
-  above is only tested.
-
-The proofs are about calls that return. They don't show that the code never panics, or that anything
-but the search ends.
+- **A chief's own storm.** The command that loads a ready-made storm only runs after a yes, or when the
+  saved track is a ready-made one (site/src/app.stet). That nothing else replaces the track, and that
+  the question is worded and answered as "The rules" says, are only tested.
 
 ## What's only tested
 
