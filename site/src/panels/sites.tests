@@ -1,7 +1,9 @@
 // The times here were worked out apart from the page, from exact distances to each line and route.
-import test_tabs { css }
+import test_tabs { css, open_tab }
+import ../rules/damage { work_needed }
+import ../rules/islands { District }
 import ../rules/plan { Drill, Plan }
-import ../rules/samples { slipping_drill, small_storm, westward }
+import ../rules/samples { bent_drill, slipping_drill, small_storm, westward }
 import ../rules/scenarios { Scenario }
 import ../rules/survey { Limits }
 import ../steps { open_drill, open_westward }
@@ -125,4 +127,31 @@ test "choosing the recommended site goes back to following the recommendation" {
   tab.click("Replace")
   expect tab.texts(css(".site b"))[1..].has("Galang works")
   expect tab.count(css(".shown.best")) == 1
+}
+
+test "a crew waits for a worst wind that comes long after one that's nearly as bad" {
+  // Osha has had 167 km/h by Tue 08:00, and gets 175 at Tue 22:30.
+  drill = bent_drill(:stalling, 3, 700, 600)
+  plan = Plan(drill)
+  osha = plan.targets.find_where(target => target.district == :osha) else panic("Osha is hit")
+  for site in plan.sites {
+    expect (site.journeys[osha]?.legs[0].departs else 0) >= 24 + 23
+  }
+
+  expect District.all.sum(district => work_needed(district, plan.survey)) == 68
+
+  tab = open_drill(drill)
+  expect tab.texts(css(".verdict h2")) == ["Stage crews at Pandi camp"]
+  expect tab.texts(css(".average"))[0] == "Wed 20:00"
+  expect tab.texts(css(".trip summary span"))
+    == ["To Osha", "Wed 15:00", "To Nuvo", "Wed 20:00", "To Iloa", "Thu 01:00"]
+}
+
+test "no crew waits any longer on Straight across" {
+  tab = open_tab("/")
+  expect tab.texts(css(".verdict h2")) == ["Stage crews at Pandi camp"]
+  expect tab.texts(css(".trip summary span"))
+    == ["To Faro", "Wed 21:00", "To Lomi", "Wed 01:00", "To Galang", "Wed 13:00"]
+  tab.click("Repairs")
+  expect tab.has_text(css(".headline"), "all power is back by Fri 05:00")
 }

@@ -45,6 +45,13 @@ pub fn lingering_drill() -> Drill {
   Drill { track, error: 25 }
 }
 
+// A ready-made storm with one of its waypoints dragged somewhere else.
+pub fn bent_drill(scenario: Scenario, index: Size, x: Int, y: Int) -> Drill {
+  var track = scenario.track()
+  track.move_to(index, x, y)
+  Drill { track, error: 25 }
+}
+
 // A weak, small storm that passes south of every island.
 pub fn harmless_drill() -> Drill {
   track = Track([
