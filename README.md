@@ -45,6 +45,8 @@ Chromium. Running it needs Node 22.15 or later.
 6. No crew travels, waits, works or rests in a place while it's closed.
 7. The verdict, the repairs and the briefing are always about the same site.
 8. Choosing a site changes no closing time, no district's work and no site's rank.
+9. Once a crew sets out for a line, no tested track brings that line a worse wind, within the forecast,
+   than any had brought it before.
 
 The brief leaves the rest open, and this is what was decided.
 
@@ -80,6 +82,14 @@ The brief leaves the rest open, and this is what was decided.
 - A crew sets out once its line's worst wind has passed. It never races the storm: it only takes a
   road or a ferry once that, and both of its ends, have reopened for good. Of the ways that arrive
   soonest, it takes the one with least travel.
+- A line's worst wind is counted in whole km/h, and hasn't passed while it stays at its worst, or will
+  come back to it. The hour when it has passed is never early, but can be late. It's the end of the
+  last hour in which the 10-minute figure is at its highest, or the wind itself is at its worst,
+  whichever is later. A wind that comes within about 1 km/h of its worst may count too.
+- On 1,000 ready-made storms with up to three edits, that hour was right for 88% of the damaged lines,
+  at most an hour late for 99%, and 32 hours late at worst. Its only limit is the forecast's end, since
+  a storm that stalls or comes back can get its highest figure long after its worst wind. On much
+  odder tracks, it was up to 76 hours late.
 - A site ranks higher if it reaches more of those lines, and then if its crews arrive sooner on
   average. A tie goes to less travel, and then to less wind. The worst-hit line counts like the other
   two, so the recommended site may not reach it when another site does.
@@ -171,8 +181,8 @@ Closures and staging:
   (site/src/wording.stet). That the verdict's reason and the briefing are about that site is only tested.
 - **Hardest-hit lines.** Each is damaged and listed once, worst first. A damaged line is only left out
   if the list is full of ones that are at least as bad.
-- **The Staging tab's journeys.** Each runs unbroken from the depot to a hardest-hit line, sets out once
-  that line's worst wind has passed, and ends within the forecast. No journey that keeps the rules
+- **The Staging tab's journeys.** Each runs unbroken from the depot to a hardest-hit line, sets out no
+  sooner than the hour that's found for that line's worst wind, and ends within the forecast. No journey that keeps the rules
   arrives sooner, or as soon with less travel. A line is only out of reach if no journey keeps them. A
   site's average arrival is that of the lines it reaches (journey.stet and staging.stet).
 - **Ferries.** A crew only gets to another island on a ferry that runs there, and only once any closure
@@ -209,6 +219,9 @@ The islands and the storm:
 - That the wind for each 10 minutes is never below the real one, but for a dropped fraction. That's
   checked on generated drills: minute by minute on the five tracks, and once in each 10 minutes on 32
   tracks at drawn shares of the error. The wind between the tracks is worked out in cone.stet.
+- That a line's worst wind has really passed at the hour that crews wait for, which peak.stet works out
+  with floats. On generated drills, that hour and every crew's setting out are compared with a plain
+  model that reads the wind itself (setting_out.tests).
 - That the wind is watched along the whole of every line and ferry route, that the network's links are
   just the roads, ferries and depots in the tables, and that those tables match the islands as drawn.
 - How a line's damage is added up, and that the list of the hardest-hit holds three.

@@ -11,6 +11,8 @@ pub type Exposure {
   // In each step, the strongest wind that any track brings.
   pub readonly worst: Winds,
   pub readonly closure: Closure?,
+  // Those figures err high, and unevenly, so the wind itself may be at its worst until this hour.
+  pub readonly may_peak_until: Hour = 0,
 }
   claim is_worst_of(@worst, @by_track, @between)
   claim covers(@closure, @worst, @limit) and is_tight(@closure, @worst, @limit)
@@ -30,6 +32,10 @@ pub fn Exposure.new(take by_track: List<Winds>, take between: Winds, limit: Int)
   worst = List.filled_by(step_count, step => max(strongest(by_track, step), between[step]))
   closure = closure_of(worst, limit)
   Exposure { by_track, between, limit, worst, closure }
+}
+
+pub fn Exposure.peaking_until(take self, hour: Hour) -> Exposure {
+  Exposure { ..self, may_peak_until: hour }
 }
 
 fn strongest(by_track: [Winds], step: Int) -> Int {
@@ -83,17 +89,19 @@ pub fn Exposure.peak(self) -> Int {
   @worst.max() else panic("a forecast has steps")
 }
 
-// The first whole hour by which the strongest wind is over.
+// The first whole hour by which the worst wind is over, both by the figures and in fact.
 pub fn Exposure.peak_over(self) -> Hour {
   claim every step, wind in @worst {
     if wind == @peak() { step / steps_per_hour < result }
   }
 
-  claim any step, wind in @worst { wind == @peak() and step / steps_per_hour == result - 1 }
+  claim result >= @may_peak_until
+  claim result == @may_peak_until
+    or (any step, wind in @worst { wind == @peak() and step / steps_per_hour == result - 1 })
 
   peak = @peak()
   last = @worst.find_last_where(wind => wind == peak) else panic("the peak is in some step")
-  (last + 1).ceil_div(steps_per_hour)
+  max((last + 1).ceil_div(steps_per_hour), @may_peak_until)
 }
 
 // What the closure would be if the storm were sure to take one track.

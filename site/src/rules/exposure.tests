@@ -16,6 +16,11 @@ test "a track between the others counts toward the closure, the peak and the hou
   expect exposure.closing_track_count() == 2
 }
 
+test "the worst wind is over by the later of the figures' hour and the wind's own" {
+  exposure = exposure_to([blow(95, 800, 1210)])
+  expect [5, 30].map(hour => exposure.peaking_until(hour).peak_over()) == [21, 30]
+}
+
 test "a place that's windy as the forecast ends is still closed in its last minute" {
   exposure = exposure_to([blow(70, 5000, 5760)])
   expect exposure.clear_from() == 96 and exposure.is_closed_at(5760)

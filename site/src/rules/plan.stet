@@ -155,6 +155,8 @@ pub fn Plan.new(drill: Drill) -> Plan {
 
   prove every leg: Leg {
     if is_safe(leg.link, leg.departs, survey) { drill.permits(leg) and has_open_ferry(leg, survey) }
+  } by {
+    safe_leg_is_permitted(drill, leg, survey)
   }
 
   Plan { courses, survey, targets, sites, choice: drill.choice }
@@ -181,6 +183,17 @@ proof fn exposure_agrees(drill: Drill, place: Place, exposure: Exposure) {
   claim agrees(drill, place, exposure)
 
   prove every i, winds in exposure.by_track { winds == drill.winds(Shift.all[i], place) }
+}
+
+proof fn safe_leg_is_permitted(drill: Drill, leg: Leg, survey: Survey) {
+  require every place: Place { drill.gives(place, survey.at(place)) }
+  claim if is_safe(leg.link, leg.departs, survey) {
+    drill.permits(leg) and has_open_ferry(leg, survey)
+  }
+
+  prove every place: Place { agrees(drill, place, survey.at(place)) } by {
+    exposure_agrees(drill, place, survey.at(place))
+  }
 }
 
 pub fn Plan.course(self, shift: Shift) -> read Course { @courses[Int(shift)] }

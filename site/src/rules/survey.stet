@@ -3,9 +3,10 @@ import json { Json }
 import ./clock { forecast_hours }
 import ./closure { Winds }
 import ./cone { Cone }
-import ./course { Course }
+import ./course { Course, Shift }
 import ./exposure { Exposure }
 import ./islands { Depot, District, Ferry, Place, places }
+import ./peak { real_peak_over }
 
 pub const lowest_limit = 40
 pub const highest_limit = 120
@@ -26,16 +27,28 @@ pub type Survey { districts: List<Exposure>, depots: List<Exposure>, ferries: Li
     and @ferries.size == Ferry.all.size
 
 pub fn Survey.new(courses: [Course], cone: Cone, limits: Limits) -> Survey {
-  require courses.size > 0
+  require courses.size == Shift.all.size
   claim every place: Place {
     result.at(place).by_track == winds_at(place, courses)
       and result.at(place).between == cone.winds_over(place.spots())
       and result.at(place).limit == limits.at(place)
   }
 
-  Survey.of(
-    place => Exposure(winds_at(place, courses), cone.winds_over(place.spots()), limits.at(place))
-  )
+  Survey.of(place => exposure_of(place, courses, cone, limits))
+}
+
+// Crews only wait for the worst wind at a damaged district, so no other place needs a closer look.
+fn exposure_of(place: Place, courses: [Course], cone: Cone, limits: Limits) -> Exposure {
+  claim result.by_track == winds_at(place, courses)
+    and result.between == cone.winds_over(place.spots())
+    and result.limit == limits.at(place)
+
+  exposure = Exposure(winds_at(place, courses), cone.winds_over(place.spots()), limits.at(place))
+  :district(district) = place else return exposure
+  if exposure.peak() <= district.poles.rating { return exposure }
+  (left, right) = (courses[Int(Shift.far_left)], courses[Int(Shift.far_right)])
+  hour = real_peak_over(district, left, right, exposure.worst)
+  exposure.peaking_until(hour)
 }
 
 pub fn Survey.of(exposure_at: fn(Place) -> Exposure) -> Survey {

@@ -1,5 +1,4 @@
 import ./closure { Closure }
-import ./course { Shift }
 import ./samples { closed_until, exposure_to, westward }
 
 fn survey_along(y: Int, error: Int, limits: Limits = Limits {}) -> Survey {

@@ -38,6 +38,35 @@ pub fn Reach.outline(self, direction: Point) -> Point { direction * @toward(dire
 // first is at most the lopsidedness, and its second is at most twice that.
 pub fn Reach.sharpest_bend(self) -> F64 { @longest() + 4.0 * (@longest() - @shortest()) }
 
+// The way that the outline faces, where it crosses this direction.
+fn Reach.outward(self, direction: Point) -> Point {
+  rising = (direction.x - direction.y) * diagonal
+  falling = (direction.x + direction.y) * diagonal
+  difference = (if falling > 0.0 { @south_east } else { @north_west })
+    - (if rising > 0.0 { @north_east } else { @south_west })
+  growth = 2.0 * rising * falling * difference  // In km for each radian clockwise.
+  (@outline(direction) - direction.turned_right() * growth).direction()
+}
+
+// No fewer reaches than this lead to any point that's `offset` from the eye, give or take any share
+// of each arm. It's measured square to the outline, so an arm that runs along that costs little.
+pub fn Reach.fewest_to(self, offset: Point, arms: [Point]) -> F64 {
+  direction = offset.direction()
+  outward = @outward(direction)
+  var front = offset.dot(outward), slack = 0.0
+  for arm in arms {
+    front -= arm.dot(outward).abs()
+    slack += arm.length()
+  }
+
+  gap = offset.length() - slack
+  if gap <= 0.0 { return front / @longest() }
+
+  // Each point's bearing is within slack / gap radians of the offset's.
+  play = @sharpest_bend() * (slack / gap) * (slack / gap) / 2.0
+  front / min(@outline(direction).dot(outward) + play, @longest())
+}
+
 fn Reach.longest(self) -> F64 {
   max(max(@north_east, @south_east), max(@south_west, @north_west))
 }
@@ -64,6 +93,14 @@ pub fn Storm.toward(self, other: Storm, share: F64) -> Storm {
     strength: @strength + (other.strength - @strength) * share,
     reach: @reach + (other.reach - @reach) * share,
   }
+}
+
+// Roughly how far apart two storms are, with a km/h of strength counted like a km of eye or reach.
+pub fn Storm.change_to(self, other: Storm) -> F64 {
+  growth = other.reach - @reach
+  (other.eye - @eye).length()
+    + max(growth.longest(), -growth.shortest())
+    + (other.strength - @strength).abs()
 }
 
 // The wind at a distance that's measured in reaches. It never rises on the way out.

@@ -78,3 +78,21 @@ test "at a usual pace, the ceiling is close to the real wind" {
   ceiling = Stride(lopsided, end).ceiling(cover(point(0, -150), point(0, -250)))
   expect 60.0 <= ceiling < 63.0
 }
+
+test "no point within the arms of an offset is fewer reaches away than is allowed for" (
+  sample: Sample,
+  offset: (i8, i8),
+  tips: [(i8, i8); 2],
+  shrink: u8,
+) {
+  reach = sample.storm().reach
+  middle = point(offset.0, offset.1)
+  arms = tips.map(((x, y)) => point(x, y) / F64(1 + shrink % 64))
+  fewest = reach.fewest_to(middle, arms)
+  for i in -10..=10 {
+    for j in -10..=10 {
+      place = middle + arms[0] * (F64(i) / 10.0) + arms[1] * (F64(j) / 10.0)
+      expect fewest <= place.length() / reach.toward(place.direction()) + 1e-9
+    }
+  }
+}
