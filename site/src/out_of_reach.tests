@@ -1,7 +1,15 @@
 // What the page and the briefing say about a line that crews can't reach.
 import test_tabs { BrowserTab, css }
+import ./rules/clock { forecast_hours }
+import ./rules/islands { District }
+import ./rules/plan { CrewCount, Drill, Plan }
+import ./rules/repairs { Repairs }
 import ./rules/samples { bent_drill }
+import ./rules/scenarios { Scenario }
+import ./rules/survey { Limits }
+import ./rules/track { Strength }
 import ./steps { open_drill }
+import ./wording
 
 fn briefing_of(tab: BrowserTab) -> Text {
   tab.click("Download a briefing")
@@ -19,4 +27,52 @@ test "the verdict doesn't deny the repairs of lines that aren't the hardest hit"
   for name in ["Galang: ", "Lomi: "] {
     expect briefing.lines().any(line => line.contains(name) and line.contains("power back Wed"))
   }
+}
+
+// Lines go out of reach when a storm ends up among the islands.
+data Ending { scenario: Scenario, x: u8, y: u8, strength: Strength, limits: Limits }
+
+fn Ending.drill(self) -> Drill {
+  var track = @scenario.track()
+  last = track.waypoints.size - 1
+  track.move_to(last, 300 + Int(@x) * 3, 50 + Int(@y) * 2)
+  track.set_strength(last, @strength)
+  Drill { track, error: 25, limits: @limits }
+}
+
+// The lines that the verdict says crews can't reach.
+fn denied(plan: Plan, drill: Drill) -> List<District> {
+  reason = wording.reason(plan, drill)
+  if not reason.contains("No site can reach") and not reason.contains("can't reach") { return [] }
+  if reason.contains("reach a hardest-hit line") {
+    plan.targets.map(target => target.district)
+  } else {
+    District.all.map(district => district)
+  }
+}
+
+fn expect_no_repair_denied(drill: Drill) {
+  for choice in [none] + Plan(drill).sites.map(site => some(site.depot)) {
+    chosen = Drill { ..drill, choice }
+    plan = Plan(chosen)
+    for district in denied(plan, chosen) {
+      orders = Repairs(plan, drill.crew_count).crews.flat_map(crew => crew.orders)
+      stints = orders.filter(order => order.duty == :work(district))
+      expect stints.filter(stint => stint.starts <= forecast_hours) == []
+    }
+  }
+}
+
+test "wherever crews stage, no line that the verdict denies is reached by the repair plan" (
+  ending: Ending,
+  crew_count: CrewCount,
+) {
+  set_time_limit(120s)
+  expect_no_repair_denied(Drill { ..ending.drill(), crew_count })
+}
+
+test "nor is one that a crew only reaches because it's already out on another repair" {
+  expect_no_repair_denied(
+    Ending { scenario: :recurving, x: 50, y: 50, strength: 280, limits: Limits {} }.drill()
+  )
 }
