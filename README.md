@@ -47,6 +47,7 @@ Chromium. Running it needs Node 22.15 or later.
 8. Choosing a site changes no closing time, no district's work and no site's rank.
 9. Once a crew sets out for a line, no tested track brings that line a worse wind, within the forecast,
    than any had brought it before.
+10. Whatever the page or the briefing says about a line that crews can't reach is true.
 
 The brief leaves the rest open, and this is what was decided.
 
@@ -93,6 +94,9 @@ The brief leaves the rest open, and this is what was decided.
 - A site ranks higher if it reaches more of those lines, and then if its crews arrive sooner on
   average. A tie goes to less travel, and then to less wind. The worst-hit line counts like the other
   two, so the recommended site may not reach it when another site does.
+- A line is out of reach if no crew that waits at the site can get there within the forecast. A crew
+  that's already out on another repair may be nearer, and still get there. If the site reaches no
+  hardest-hit line but such a crew does, the verdict says which and when.
 - There's one saved drill. If its track isn't a ready-made one, choosing a ready-made storm asks
   first. Keep, or Escape, changes nothing. Replace loads the track, and Undo brings the old one back.
   The forecast error, the limits, the number of crews and the chosen site stay as they are.
@@ -230,6 +234,7 @@ The islands and the storm:
   So each stint's crew, district, times and travel are compared with a slow, plain model
   (repairs_model.tests), on the ready-made storms, on generated drills and choices of site, and on
   generated closures. The order of the districts is checked against the owner's cases.
+- That the verdict never calls a line out of reach that the repair plan gets to within the forecast.
 - What each edit does to a waypoint.
 - All that the page draws and says, and its dragging, keys, undo and saving. For one drill whose five
   tracks differ, the whole briefing is compared with site/src/golden/briefing.txt, and the timetable

@@ -55,8 +55,10 @@ fn expect_no_repair_denied(drill: Drill) {
   for choice in [none] + Plan(drill).sites.map(site => some(site.depot)) {
     chosen = Drill { ..drill, choice }
     plan = Plan(chosen)
-    for district in denied(plan, chosen) {
-      orders = Repairs(plan, drill.crew_count).crews.flat_map(crew => crew.orders)
+    lines = denied(plan, chosen)
+    if lines.is_empty() { continue }
+    orders = Repairs(plan, drill.crew_count).crews.flat_map(crew => crew.orders)
+    for district in lines {
       stints = orders.filter(order => order.duty == :work(district))
       expect stints.filter(stint => stint.starts <= forecast_hours) == []
     }
@@ -72,7 +74,17 @@ test "wherever crews stage, no line that the verdict denies is reached by the re
 }
 
 test "nor is one that a crew only reaches because it's already out on another repair" {
-  expect_no_repair_denied(
-    Ending { scenario: :recurving, x: 50, y: 50, strength: 280, limits: Limits {} }.drill()
+  var drill = bent_drill(:recurving, 4, 450, 150)
+  drill.track.set_strength(4, 280)
+  expect_no_repair_denied(drill)
+
+  roundabout = "One reaches Corvo from another repair by Thu 21:00."
+  expect wording.reason(Plan(drill), drill).contains(
+    "No crew can go straight from a site to a hardest-hit line before the forecast ends, so this is "
+      + "simply the calmest. {roundabout}"
+  )
+  drill.choice = :mirra_mill
+  expect wording.reason(Plan(drill), drill).contains(
+    "From here, crews can't go straight to a hardest-hit line before the forecast ends. {roundabout}"
   )
 }

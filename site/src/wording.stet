@@ -6,7 +6,7 @@ import ./rules/damage { Target }
 import ./rules/exposure { Exposure }
 import ./rules/journey { Journey, Link }
 import ./rules/plan { CrewCount, Drill, Plan }
-import ./rules/repairs { Repair, Repairs }
+import ./rules/repairs { Repair, Repairs, first_hardest_hit_stint }
 import ./rules/staging { Site }
 
 pub fn headline(plan: Plan) -> Text {
@@ -38,7 +38,14 @@ pub fn reason(plan: Plan, drill: Drill) -> Text {
     ""
   }
 
-  outlook = prospects(site, is_chosen: site.depot == plan.choice)
+  is_chosen = site.depot == plan.choice
+  outlook = if site.reached_count() == 0
+      and first_hardest_hit_stint(plan, drill.crew_count) is some(stint) {
+    roundabout_prospects(stint, is_chosen)
+  } else {
+    prospects(site, is_chosen: is_chosen)
+  }
+
   "{lead}It stays below {limit} km/h on all {Shift.all.size} tested tracks and between them. {outlook}{warning}"
 }
 
@@ -63,12 +70,22 @@ fn prospects(site: Site, is_chosen: Bool = false) -> Text {
       return "From here, crews can't reach a hardest-hit line before the forecast ends."
     }
 
-    return "No site can reach a damaged line before the forecast ends, so this is simply the calmest."
+    return "No site can reach a hardest-hit line before the forecast ends, so this is simply the calmest."
   }
 
   lines = if count == 1 { "the one damaged line" } else { "the {count} hardest-hit lines" }
   share = if site.reached_count() == count { "" } else { "{site.reached_count()} of " }
   "Crews reach {share}{lines} by {hour_text(latest)}."
+}
+
+fn roundabout_prospects(stint: Order, is_chosen: Bool) -> Text {
+  direct = if is_chosen {
+    "From here, crews can't go straight to a hardest-hit line before the forecast ends."
+  } else {
+    "No crew can go straight from a site to a hardest-hit line before the forecast ends, so this is simply the calmest."
+  }
+
+  "{direct} One reaches {stint.to().label()} from another repair by {hour_text(stint.starts)}."
 }
 
 pub fn average_text(site: Site) -> Text {

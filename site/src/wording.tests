@@ -24,7 +24,7 @@ test "one damaged line is reached after a wait for its ferry" {
 test "no time is promised for a line whose ferries never reopen" {
   site = best_site([(:district(:lomi), 10), (:ferry(:hinala_lomi), 96), (:ferry(:lomi_pandi), 96)])
   expect prospects(site)
-    == "No site can reach a damaged line before the forecast ends, so this is simply the calmest."
+    == "No site can reach a hardest-hit line before the forecast ends, so this is simply the calmest."
   expect average_text(site) == "No way through"
 }
 
