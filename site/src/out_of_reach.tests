@@ -1,19 +1,57 @@
 // What the page and the briefing say about a line that crews can't reach.
 import test_tabs { BrowserTab, css }
 import ./rules/clock { forecast_hours }
-import ./rules/islands { District }
+import ./rules/islands { Depot, District }
 import ./rules/plan { CrewCount, Drill, Plan }
 import ./rules/repairs { Repairs }
 import ./rules/samples { bent_drill }
 import ./rules/scenarios { Scenario }
 import ./rules/survey { Limits }
-import ./rules/track { Strength }
+import ./rules/track { Strength, Track, Waypoint }
 import ./steps { open_drill }
 import ./wording
 
 fn briefing_of(tab: BrowserTab) -> Text {
   tab.click("Download a briefing")
   tab.downloads()[0].text()
+}
+
+const too_late =
+  "The line's worst wind passes too late for a crew from here to arrive before the forecast ends."
+
+const cut_off =
+  "The way there doesn't reopen in time for a crew to arrive before the forecast ends."
+
+// Opens a site's trip to a line that it can't reach, and gives the reason that's shown.
+fn reason_for(tab: BrowserTab, site: Str, line: Str) -> Text {
+  tab.click(site)
+  tab.click(css("summary", showing: "To {line}"))
+  expect tab.texts(css("details[open] summary span")) == ["To {line}", "Not within the forecast"]
+  tab.texts(css("details[open] .legs")).join("|")
+}
+
+test "a line that's closed until the forecast ends is said to be cut off" with test_tabs {
+  expect reason_for(open_drill(bent_drill(:recurving, 4, 700, 150)), "Quilo school", "Hinala")
+    == cut_off
+}
+
+test "a line that's too far to reach after its worst wind isn't said to be cut off" with test_tabs {
+  var track = Scenario.stalling.track()
+  track.set_strength(5, 210)
+  expect reason_for(open_drill(Drill { track, error: 25 }), "Corvo airfield", "Quilo") == too_late
+}
+
+test "when no place closes, no site blames a closure" with test_tabs {
+  track = Track([
+    Waypoint { hour: 0, x: 20, y: 780, strength: 100, radii: [100; 4] },
+    Waypoint { hour: 96, x: 350, y: 640, strength: 100, radii: [100; 4] },
+  ])
+
+  tab = open_drill(Drill { track, error: 25, limits: Limits { crews: 105, ferries: 105 } })
+  for depot in Depot.all { expect reason_for(tab, depot.label, "Quilo") == too_late }
+  expect tab.texts(css(".average")) == List.filled(8, "Not within the forecast")
+  briefing = briefing_of(tab)
+  expect not briefing.contains("Closed") and not briefing.contains("No way through")
 }
 
 test "the verdict doesn't deny the repairs of lines that aren't the hardest hit" with test_tabs {
