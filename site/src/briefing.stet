@@ -17,7 +17,9 @@ pub fn briefing(drill: Drill, plan: Plan) -> Text {
     section("Assumptions", assumptions(drill)),
     section(
       "Safe sites, with average arrival",
-      plan.sites.map(site => "{site.depot.label} {wording.average_text(site)}".trim()),
+      plan.sites.map(
+        site => "{site.depot.label} {wording.average_text(site, plan.targets, plan.survey)}".trim()
+      ),
     ),
     section("Journeys from the {basis} site", journeys(plan)),
     section("Repairs", [wording.repairs_headline(repairs)] + districts(repairs)),

@@ -7,7 +7,8 @@ import ./rules/exposure { Exposure }
 import ./rules/journey { Journey, Link }
 import ./rules/plan { CrewCount, Drill, Plan }
 import ./rules/repairs { Repair, Repairs, first_hardest_hit_stint }
-import ./rules/staging { Site }
+import ./rules/survey { Survey }
+import ./rules/staging { Obstacle, Site, obstacle }
 
 pub fn headline(plan: Plan) -> Text {
   site = plan.staging_site() else return "No staging site is safe"
@@ -88,15 +89,26 @@ fn roundabout_prospects(stint: Order, is_chosen: Bool) -> Text {
   "{direct} One reaches {stint.to().label()} from another repair by {hour_text(stint.starts)}."
 }
 
-pub fn average_text(site: Site) -> Text {
+const not_in_time = "Not within the forecast"
+
+pub fn average_text(site: Site, targets: [Target], survey: Survey) -> Text {
   if site.journeys.is_empty() { return "" }
-  average = site.average_arrival() else return "No way through"
+  average = site.average_arrival() else {
+    is_cut_off = targets.any(target => obstacle(site.depot, target, survey) == :closure)
+    return if is_cut_off { "No way through" } else { not_in_time }
+  }
+
   if site.reached_count() == site.journeys.size { return minute_text(average) }
   "{minute_text(average)} ({site.reached_count()} of {site.journeys.size})"
 }
 
 pub fn arrival_text(journey: Journey?) -> Text {
-  hour_text(journey?.arrives() else return "Not within the forecast")
+  hour_text(journey?.arrives() else return not_in_time)
+}
+
+pub table obstacle_text(cause: Obstacle) -> Str {
+  :closure  => "The way there doesn't reopen in time for a crew to arrive before the forecast ends."
+  :distance => "The line's worst wind passes too late for a crew from here to arrive before the forecast ends."
 }
 
 pub fn target_text(target: Target, exposure: Exposure) -> Text {

@@ -10,10 +10,18 @@ fn best_site(closures: [(Place, Int)]) -> Site {
   rank_sites(hardest_hit(survey), survey)[0]
 }
 
+fn best_average(closures: [(Place, Int)]) -> Text {
+  survey = closed_until(closures)
+  average_text(best_site(closures), hardest_hit(survey), survey)
+}
+
 test "one damaged line is reached after a wait for its ferry" {
-  site = best_site([(:district(:lomi), 10), (:ferry(:hinala_lomi), 14), (:ferry(:lomi_pandi), 14)])
+  closures: List<(Place, Int)> = [
+    (:district(:lomi), 10), (:ferry(:hinala_lomi), 14), (:ferry(:lomi_pandi), 14),
+  ]
+  site = best_site(closures)
   expect prospects(site) == "Crews reach the one damaged line by Mon 18:00."
-  expect average_text(site) == "Mon 18:00"
+  expect best_average(closures) == "Mon 18:00"
   expect site.journeys[0].map(itinerary) == some([
     ("Mon 10:00", "Drive to Galang, 1 h"),
     ("Mon 11:00", "Drive to Hinala, 2 h"),
@@ -22,13 +30,16 @@ test "one damaged line is reached after a wait for its ferry" {
 }
 
 test "no time is promised for a line whose ferries never reopen" {
-  site = best_site([(:district(:lomi), 10), (:ferry(:hinala_lomi), 96), (:ferry(:lomi_pandi), 96)])
+  closures: List<(Place, Int)> = [
+    (:district(:lomi), 10), (:ferry(:hinala_lomi), 96), (:ferry(:lomi_pandi), 96),
+  ]
+  site = best_site(closures)
   expect prospects(site)
     == "No site can reach a hardest-hit line before the forecast ends, so this is simply the calmest."
-  expect average_text(site) == "No way through"
+  expect best_average(closures) == "No way through"
 }
 
-expect average_text(best_site([])) == ""
+expect best_average([]) == ""
 
 test "no ready-made storm is still over the islands when its forecast ends" {
   drill = Drill { track: Scenario.all[each(0..Scenario.all.size)].track(), error: 25 }

@@ -1,9 +1,10 @@
 // The hardest-hit lines, and the staging sites in order of how soon they reach them.
 import ../editing
 import ../inspection
+import ../rules/damage { Target }
 import ../rules/islands { Depot }
 import ../rules/journey { Journey }
-import ../rules/staging { Site }
+import ../rules/staging { Site, obstacle }
 import ../session
 import ../wording
 
@@ -77,12 +78,14 @@ view SiteRow(rank: Int, site: Site) {
       <span class="rank">{rank}</span>
       <b>{site.depot.label}</b>
       <small>"peak {site.peak} km/h"</small>
-      <span class="average">{wording.average_text(site)}</span>
+      <span class="average">
+        {wording.average_text(site, session.plan.targets, session.plan.survey)}
+      </span>
     </button>
     if @is_chosen { <ChoiceMark/> }
     if @is_shown {
       for index, target in session.plan.targets key target.district {
-        <Trip crew={index} to={target.district.label} journey={site.journeys[index]}/>
+        <Trip crew={index} depot={site.depot} target={target} journey={site.journeys[index]}/>
       }
 
       // A button that was `disabled` once pressed would lose the keyboard's focus.
@@ -95,10 +98,11 @@ view SiteRow(rank: Int, site: Site) {
 
 view ChoiceMark() { <span class="choice">"Your choice"</span> }
 
-view Trip(crew: Size, to: Str, journey: Journey?) {
+view Trip(crew: Size, depot: Depot, target: Target, journey: Journey?) {
   <details class="trip crew-{crew}" name="trip">
     <summary>
-      <span>"To {to}"</span><span class="arrival">{wording.arrival_text(journey)}</span>
+      <span>"To {target.district.label}"</span>
+      <span class="arrival">{wording.arrival_text(journey)}</span>
     </summary>
     if journey is some(found) {
       <ol class="legs">
@@ -107,9 +111,7 @@ view Trip(crew: Size, to: Str, journey: Journey?) {
         }
       </ol>
     } else {
-      <p class="legs">
-        "The way there doesn't reopen in time for a crew to arrive before the forecast ends."
-      </p>
+      <p class="legs">{wording.obstacle_text(obstacle(depot, target, session.plan.survey))}</p>
     }
   </details>
 }

@@ -142,8 +142,7 @@ pub fn first_hardest_hit_stint(plan: Plan, crew_count: CrewCount) -> Order? {
   ways = fastest_to_each_district(links, plan.survey, :depot(site.depot), 0, forecast_hours)
   if plan.targets.all(target => ways[Int(target.district)] is none) { return none }
 
-  Repairs(plan, crew_count)
-    .crews
+  Repairs(plan, crew_count).crews
     .flat_map(crew => crew.orders)
     .filter(order => plan.targets.any(target => order.duty == :work(target.district)))
     .filter(stint => stint.starts <= forecast_hours)

@@ -39,6 +39,22 @@ pub fn dispatch_hour(target: Target, survey: Survey) -> Hour {
   survey.at(:district(target.district)).peak_over()
 }
 
+// What keeps a site's crew from a target that it has no journey to.
+pub type Obstacle = closure | distance
+
+// A closure is blamed just when a crew would be in time with everything open.
+pub fn obstacle(depot: Depot, target: Target, survey: Survey) -> Obstacle {
+  spec line = Place.district(target.district)
+  claim (result == :closure) == (any journey: Journey {
+    journey.start == :depot(depot)
+      and journey.ready == survey.at(line).peak_over()
+      and journey.end() == line
+      and (every leg in journey.legs { links.has(leg.link) and leg.arrives <= forecast_hours })
+  })
+
+  :closure
+}
+
 pub spec fn Site.travels_safely(self, survey: Survey) -> Bool {
   every found in @journeys {
     if found is some(journey) {
