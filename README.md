@@ -97,6 +97,9 @@ The brief leaves the rest open, and this is what was decided.
 - A line is out of reach if no crew that waits at the site can get there within the forecast. A crew
   that's already out on another repair may be nearer, and still get there. If the site reaches no
   hardest-hit line but such a crew does, the verdict says which and when.
+- A closure is only blamed for that if the crew would be in time with everything open. Otherwise the
+  line's worst wind is said to pass too late. A site that reaches no line reads "No way through" if a
+  closure is blamed for any of them, and otherwise "Not within the forecast".
 - There's one saved drill. If its track isn't a ready-made one, choosing a ready-made storm asks
   first. Keep, or Escape, changes nothing. Replace loads the track, and Undo brings the old one back.
   The forecast error, the limits, the number of crews and the chosen site stay as they are.
@@ -189,6 +192,8 @@ Closures and staging:
   sooner than the hour that's found for that line's worst wind, and ends within the forecast. No journey that keeps the rules
   arrives sooner, or as soon with less travel. A line is only out of reach if no journey keeps them. A
   site's average arrival is that of the lines it reaches (journey.stet and staging.stet).
+- **Why a line is out of reach.** The cause that's found is a closure if, and only if, some journey would
+  be in time with everything open (staging.stet). The words for each cause are only tested.
 - **Ferries.** A crew only gets to another island on a ferry that runs there, and only once any closure
   of that ferry is over. On every leg, the wind is below the limit at both ends, and on the ferry.
 

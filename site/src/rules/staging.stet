@@ -52,7 +52,16 @@ pub fn obstacle(depot: Depot, target: Target, survey: Survey) -> Obstacle {
       and (every leg in journey.legs { links.has(leg.link) and leg.arrives <= forecast_hours })
   })
 
-  :closure
+  ready = dispatch_hour(target, survey)
+  way = fastest(
+    links,
+    Survey.calm(),
+    :depot(depot),
+    ready,
+    forecast_hours,
+    :district(target.district),
+  )
+  if way is none { :distance } else { :closure }
 }
 
 pub spec fn Site.travels_safely(self, survey: Survey) -> Bool {

@@ -26,6 +26,13 @@ test "a site that reaches more lines beats one that reaches fewer sooner" {
     == [(:mirra_mill, 23 * 60 + 30), (:pandi_camp, 25 * 60 + 30), (:aluna_yard, 3 * 60)]
 }
 
+test "a closure is only blamed if a crew could be there by the forecast's last moment without it" {
+  // Osha is 3 hours from Pandi camp.
+  (passes, expected) = each((93, Obstacle.closure), (94, Obstacle.distance))
+  survey = closed_until([(:district(:osha), passes)])
+  expect obstacle(:pandi_camp, hardest_hit(survey)[0], survey) == expected
+}
+
 test "with no damage, every safe depot is listed without a time" {
   ranked = ranking([])
   expect ranked.size == Depot.all.size and ranked.all(((_, average)) => average is none)

@@ -1,6 +1,6 @@
 // Every place's winds and closure, over all of the tested tracks.
 import json { Json }
-import ./clock { forecast_hours }
+import ./clock { forecast_hours, step_count }
 import ./closure { Winds }
 import ./cone { Cone }
 import ./course { Course, Shift }
@@ -57,6 +57,15 @@ pub fn Survey.of(exposure_at: fn(Place) -> Exposure) -> Survey {
     depots: Depot.all.map(depot => exposure_at(:depot(depot))),
     ferries: Ferry.all.map(ferry => exposure_at(:ferry(ferry))),
   }
+}
+
+// The islands with no wind at all, and so with everything open.
+pub fn Survey.calm() -> Survey {
+  claim every place: Place { result.at(place).closure is none }
+
+  still = List.filled(step_count, 0)
+  exposure = Exposure([still], still, lowest_limit)
+  Survey.of(_ => exposure)
 }
 
 pub fn Survey.at(self, place: Place) -> read Exposure {
