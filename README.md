@@ -25,6 +25,8 @@ Chromium. Running it needs Node 22.15 or later.
 - **Repairs** sets the number of crews, and says when each district's power is back. A crew's bar opens
   to show its orders. While that tab is open, the chart shows every crew by number from when it sets
   out, and crews that are together share a mark. The repairs are hidden while the storm is dragged.
+- A press on any part of a handle that shows grabs that handle. On the chart, one that just misses grabs
+  the nearest. A drag changes only what it grabbed.
 - Handles take the arrow keys too. Edits can be undone, the drill is kept in the browser, and the
   plan can be downloaded as a briefing, with the storm's waypoints and every crew's orders.
 - In a window of 1000 by 600 or more, the chart, the timeline and the time slider show whole, without

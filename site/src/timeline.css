@@ -18,26 +18,36 @@ svg { position: absolute; width: 100%; height: 100%; overflow: visible; }
 
 .playhead { bottom: -0.6rem; border-left: 1.5px solid var(--primary); }
 
+/* A handle's margin has to lie under every face. So it can't have a z-index or a transform, either
+   of which would keep it together with its own face. */
 .timing {
   position: absolute;
-  display: grid;
-  place-items: center;
   width: 20px;
   height: 20px;
   min-height: 0;
-  translate: -50% -50%;
+  margin: -10px;
+  border-radius: 50%;
+  cursor: grab;
+  touch-action: none;
+}
+
+.timing::before { content: ""; position: absolute; inset: -9px; }
+
+.face {
+  position: absolute;
+  inset: 0;
+  z-index: 1;
+  display: grid;
+  place-items: center;
   border-radius: 50%;
   background: #fff;
   color: #07131f;
   font-size: 11px;
   font-weight: 750;
   line-height: 1;
-  cursor: grab;
-  touch-action: none;
 }
 
-.timing::before { content: ""; position: absolute; inset: -9px; }
-.timing.chosen { background: var(--primary); box-shadow: 0 0 0 2px #fff; z-index: 1; }
+.chosen .face { inset: -2px; z-index: 2; border: 2px solid #fff; background: var(--primary); }
 
 .timing small {
   position: absolute;

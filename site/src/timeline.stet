@@ -61,7 +61,9 @@ view TimingKnob(index: Size, waypoint: Waypoint) {
     on.keydown.enter={editing.choose(index)}
     on.keydown.delete={editing.remove_focused(index, event)}
   >
-    {editing.letter(index)}
-    <small>"{waypoint.strength} km/h"</small>
+    <span class="face">
+      {editing.letter(index)}
+      <small>"{waypoint.strength} km/h"</small>
+    </span>
   </button>
 }

@@ -1,9 +1,11 @@
-.knob { cursor: grab; outline: none; }
-.knob:active { cursor: grabbing; }
+.knob, .margins { cursor: grab; outline: none; }
+.knob:active, .margins:active { cursor: grabbing; }
 .face { transition: scale 0.12s; }
-.knob:hover .face, .knob:focus-visible .face { scale: 1.18; }
+.knob:is(:hover, :focus-visible, .nearest) .face { scale: 1.18; }
+.margin { fill: transparent; }
 
-.knob .face .target { fill: transparent; stroke: none; }
+/* The focus ring can cross other handles, so a press goes through it. */
+.knob .face .target { fill: none; stroke: none; pointer-events: none; }
 .knob:focus-visible .face .target { stroke: var(--primary); stroke-width: 2.5; }
 
 text { text-anchor: middle; pointer-events: none; }
@@ -30,6 +32,6 @@ text { text-anchor: middle; pointer-events: none; }
 
 /* A finger needs larger handles on a chart that's drawn small. */
 @media (max-width: 700px) {
-  .face, .knob:hover .face, .knob:focus-visible .face { scale: 2; }
+  .margin, .face, .knob:is(:hover, :focus-visible, .nearest) .face { scale: 2; }
   .caption { display: none; }
 }

@@ -3,7 +3,7 @@ import test_tabs { BoundingBox, BrowserTab, css, open_tab }
 import ../rules/plan { Drill }
 import ../rules/scenarios { Scenario }
 import ../rules/track { Radius, Track, Waypoint }
-import ../steps { drag_on_chart, open_drill, saved_drill }
+import ../steps { drag_on_chart, open_drill, open_westward, saved_drill }
 
 with test_tabs
 
@@ -101,6 +101,7 @@ fn within(box: BoundingBox, right: F64, down: F64) -> Point {
 test "however crowded they are, a drag from any part of a handle that shows moves only that one" {
   set_time_limit(120s)
   (width, height, apart) = each((390, 844, 44), (1280, 720, 24))
+  sides = each([(0.7, 0.0), (-0.7, 0.0)], [(0.0, 0.7), (0.0, -0.7)])
   track = crowded_track(apart)
   tab = open_drill(Drill { track, error: 0 })
   tab.resize(width, height)
@@ -109,7 +110,7 @@ test "however crowded they are, a drag from any part of a handle that shows move
 
   var wrong = List<(Handle, List<Handle>)>(), presses = 0
   for i, (handle, box) in handles {
-    for (right, down) in [(0.7, 0.0), (-0.7, 0.0), (0.0, 0.7), (0.0, -0.7)] {
+    for (right, down) in sides {
       at = within(box, right, down)
       is_hidden = handles[i + 1..].any(
         ((_, over)) => (at - within(over, 0.0, 0.0)).length() < over.width / 2.0 + 3.0
@@ -128,5 +129,26 @@ test "however crowded they are, a drag from any part of a handle that shows move
     }
   }
 
-  expect wrong == [] and presses > 2 * handles.size
+  expect wrong == [] and presses > handles.size
+}
+
+test "a press that just misses grabs the nearest handle, and gives it the keys" {
+  tab = open_turning_north(390, 844)
+
+  // This is outside the diamond, and in the margins of both it and the plus.
+  drag_on_chart(tab, (886, 563), (921, 598))
+  expect saved_drill(tab).track.waypoints.size == 5 and south_east_reach(tab, 2) == 180
+  expect tab.is_focused("Reach to the south-east")
+
+  drag_on_chart(tab, (830, 200), (870, 200))
+  expect saved_drill(tab).track.waypoints[3].x == 840 and tab.is_focused("Waypoint D")
+}
+
+test "an interrupted touch that just missed a handle changes nothing" {
+  tab = open_westward(400)
+  tab.finger_down(css("#chart"), 600.0, 416.0)
+  tab.finger_move(css("#chart"), 600.0, 516.0)
+  expect tab.attribute("Waypoint B", "transform") == "translate(600 500)"
+  tab.cancel_touch()
+  expect tab.count(css(".waypoint")) == 2 and tab.is_disabled("Undo")
 }

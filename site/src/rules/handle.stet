@@ -1,7 +1,7 @@
 // What dragging each kind of handle does to a track.
 import ./course { Course }
 import ./geometry { Point }
-import ./track { Track }
+import ./track { Track, Waypoint }
 import ./wind { Quadrant }
 
 // Each has a waypoint's index. A bend is halfway from that waypoint to the next, and adds one
@@ -19,6 +19,27 @@ pub fn Handle.waypoint_index(self) -> Size {
 pub fn bend_position(track: Track, forecast: Course, index: Size) -> Point {
   halfway = (track.waypoints[index].hour + track.waypoints[index + 1].hour) / 2
   forecast.storm_at(halfway * 60).eye
+}
+
+pub fn reach_position(waypoint: Waypoint, quadrant: Quadrant) -> Point {
+  waypoint.eye() + quadrant.axis() * F64(waypoint.radius(quadrant))
+}
+
+// Each handle that shows on the chart, and where it is.
+pub fn chart_handles(track: Track, forecast: Course, chosen: Size) -> List<(Handle, Point)> {
+  var handles = List<(Handle, Point)>()
+  for index in 0..track.waypoints.size {
+    if track.can_add_after(index) {
+      handles.push((:bend(index), bend_position(track, forecast, index)))
+    }
+  }
+
+  for quadrant in Quadrant.all {
+    handles.push((:radius(chosen, quadrant), reach_position(track.waypoints[chosen], quadrant)))
+  }
+
+  for index, waypoint in track.waypoints { handles.push((:waypoint(index), waypoint.eye())) }
+  handles
 }
 
 // `by` is the whole distance since the drag began. It's in kilometers, except on the timeline,
