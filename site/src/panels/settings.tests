@@ -167,3 +167,33 @@ fn share_of(tab: BrowserTab, label: Str) -> F64 {
   amount = tab.value(label).to_float() else panic("a slider has a number")
   (amount - low) / (high - low)
 }
+
+// Slides a thumb by touch to this share of its length, and keeps the finger down.
+fn touch_slide(tab: BrowserTab, label: Str, share: F64) {
+  box = tab.bounding_box(label)
+  tab.finger_down(label, 8.0 + (box.width - 16.0) * share_of(tab, label), box.height / 2.0)
+  tab.finger_move(label, 8.0 + (box.width - 16.0) * share, box.height / 2.0)
+}
+
+test "a slider whose touch is interrupted goes back, and one that's let go is saved" {
+  tab = open_tab("/")
+  tab.click("Storm and limits")
+  touch_slide(tab, "Crews and depots", 0.75)
+  expect tab.has_text(css(".verdict p"), "below 100 km/h")
+  tab.cancel_touch()
+  expect tab.value("Crews and depots") == "60" and tab.has_text(css(".verdict p"), "below 60 km/h")
+
+  touch_slide(tab, "Sideways shift", 0.75)
+  expect tab.value("Sideways shift") == "60"
+  tab.cancel_touch()
+  expect tab.value("Sideways shift") == "25" and tab.is_disabled("Undo")
+  tab.click("Repairs")
+  expect tab.has_text(css(".headline"), "all power is back by Fri 05:00")
+
+  tab.click("Storm and limits")
+  touch_slide(tab, "Crews and depots", 0.75)
+  tab.finger_up()
+  expect saved_drill(tab).limits.crews == 100
+  tab.click("Undo")
+  expect tab.value("Crews and depots") == "60" and tab.is_disabled("Undo")
+}
