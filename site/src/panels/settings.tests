@@ -197,3 +197,39 @@ test "a slider whose touch is interrupted goes back, and one that's let go is sa
   tab.click("Undo")
   expect tab.value("Crews and depots") == "60" and tab.is_disabled("Undo")
 }
+
+// Keys can take a slider away while it's held, and choosing A disables the one for the hour.
+type Interruption = canceled | panel_left | other_waypoint
+
+fn drill_in_words(tab: BrowserTab, panel: Str) -> List<Text> {
+  for button in ["Storm and limits", "Choose C", panel] { tab.click(button) }
+  tab.texts(css(".reading, .verdict p, .headline, .caption"))
+}
+
+test "however any slider is interrupted, the drill that's then shown is the one that's saved" {
+  set_time_limit(120s)
+  (panel, interruption) = each(
+    ("Storm and limits", Interruption.canceled),
+    ("Storm and limits", Interruption.panel_left),
+    ("Storm and limits", Interruption.other_waypoint),
+    ("Repairs", Interruption.canceled),
+    ("Repairs", Interruption.panel_left),
+  )
+  (tab, other) = (open_tab("/"), open_tab("/"))
+  tab.resize(1280, 1000)
+  at_first = drill_in_words(tab, panel)
+  for label in tab.texts(css(".slider > :first-child")) {
+    touch_slide(tab, label, 1.0)
+    expect tab.texts(css(".reading, .verdict p, .headline, .caption")) != at_first
+    match interruption {
+      :canceled => tab.cancel_touch()
+      :panel_left => tab.press_in("Staging", "enter")
+      :other_waypoint => tab.press_in("Choose A", "enter")
+    }
+
+    if interruption != :canceled { tab.finger_up() }
+    shown = drill_in_words(tab, panel)
+    expect shown == drill_in_words(other, panel)
+    expect interruption != :canceled or shown == at_first
+  }
+}
