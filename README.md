@@ -26,7 +26,9 @@ Chromium. Running it needs Node 22.15 or later.
   to show its orders. While that tab is open, the chart shows every crew by number from when it sets
   out, and crews that are together share a mark. The repairs are hidden while the storm is dragged.
 - A press on any part of a handle that shows grabs that handle. On the chart, one that just misses grabs
-  the nearest. A drag changes only what it grabbed.
+  the nearest.
+- A handle or a slider is saved when it's let go. If its touch is interrupted, it goes back to what's
+  saved, and so does a slider whose tab or waypoint is changed while it's held.
 - Handles take the arrow keys too. Edits can be undone, the drill is kept in the browser, and the
   plan can be downloaded as a briefing, with the storm's waypoints and every crew's orders.
 - In a window of 1000 by 600 or more, the chart, the timeline and the time slider show whole, without
@@ -50,6 +52,8 @@ Chromium. Running it needs Node 22.15 or later.
 9. Once a crew sets out for a line, no tested track brings that line a worse wind, within the forecast,
    than any had brought it before.
 10. Whatever the page or the briefing says about a line that crews can't reach is true.
+11. A drag changes only what was pressed on, and when nothing is held, the drill that's shown is the one
+    that's saved.
 
 The brief leaves the rest open, and this is what was decided.
 

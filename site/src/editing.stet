@@ -1,4 +1,5 @@
 // Which waypoint is chosen, and the drags, keys and buttons that change the drill.
+import ./inspection
 import ./playback
 import ./rules/geometry { Point }
 import ./rules/handle { Handle, drag }
@@ -86,6 +87,17 @@ pub fn slide_waypoint(change: fn(edit Track, Size)) {
 
 pub fn end_slide() {
   if @held is none { session.keep_draft() }
+}
+
+pub fn cancel_slide() {
+  if @held is none { session.drop_draft() }
+}
+
+// A slider that's taken away or disabled while it's held is never let go.
+task cancel_lost_slide {
+  restart on inspection.panel, @chosen
+
+  cancel_slide()
 }
 
 pub live can_add = session.drill.track.can_add_after(@chosen)

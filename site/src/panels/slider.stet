@@ -25,6 +25,7 @@ pub view Slider(
       on.input={on.slide(value)}
       on.change={editing.end_slide()}
       on.pointerup={editing.end_slide()}
+      on.pointercancel={editing.cancel_slide()}
     />
     <span class="reading">{reading}</span>
   </label>
