@@ -17,7 +17,8 @@ Chromium. Running it needs Node 22.15 or later.
 - Drag a lettered waypoint to move the track, or a plus to bend it through a new one. The blue
   diamonds set how far gales reach in each quadrant.
 - On the timeline, drag a waypoint sideways for its timing, and up or down for its strength.
-- Press Play to watch the islands close and the crews follow the storm in.
+- Press Play to watch the islands close and the crews follow the storm in. The chart's clock stops at
+  Fri 00:00, so later repairs can't be watched.
 - **Staging** ranks the depots, lists each journey, and lets you choose where to stage. **Closing
   times** has every place, and a click on one shows its wind on each of the five tracks, and the most
   on any track. **Storm and limits** has the forecast error, the wind limits, and sliders that also
@@ -29,8 +30,10 @@ Chromium. Running it needs Node 22.15 or later.
   the nearest.
 - A handle or a slider is saved when it's let go. If its touch is interrupted, it goes back to what's
   saved, and so does a slider whose tab or waypoint is changed while it's held.
-- Handles take the arrow keys too. Edits can be undone, the drill is kept in the browser, and the
-  plan can be downloaded as a briefing, with the storm's waypoints and every crew's orders.
+- Handles take the arrow keys too. A zoomed chart doesn't follow the focus, so Tab can go to a handle
+  that's out of view.
+- Edits can be undone, the drill is kept in the browser, and the plan can be downloaded as a briefing,
+  with the storm's waypoints and every crew's orders.
 - In a window of 1000 by 600 or more, the chart, the timeline and the time slider show whole, without
   scrolling. In a wide, low one, the legend moves beside the chart.
 - District names and times are drawn over the handles, which can be grabbed through them. As a
@@ -83,7 +86,8 @@ The brief leaves the rest open, and this is what was decided.
   five alone at 25. Measured by hand against the wind itself, most times err by an hour at most, and a
   few by up to three. The exceptions are districts that a storm only grazes. Jari closes on "Stalling
   in the south" at 25 km a day, and Aluna on "Turning north" at 80, without quite getting the limit's
-  wind. In that last drill, Lomi is closed 22 hours too long.
+  wind. In that last drill, Lomi is closed 22 hours too long. On an edited storm, a grazed place can stay
+  closed nearly two days too long.
 - The hardest-hit lines are those of the three districts whose wind goes furthest, for longest, over
   their poles' rating, added up over the five tracks.
 - A crew sets out once its line's worst wind has passed. It never races the storm: it only takes a
@@ -140,6 +144,9 @@ one that was saved before there were repairs.
 
 - A district needs one crew-hour for each 30 km/h over its poles' rating for an hour, averaged over the
   five tracks, with the total rounded up. Crews can share a district.
+- The work errs high, since it's counted from the most that the wind could be in each 10 minutes.
+  "Straight across" needs 127 crew-hours, where the wind itself gives about 110. A small storm that
+  stands near a district can give several times too much.
 - Crews 1 to 3 first make the Staging tab's journeys, worst line first, and each takes a stint there. A
   crew whose line is out of reach skips this.
 - Then stints are handed out one at a time, to the crew and district that can start soonest. A tie goes
@@ -148,9 +155,9 @@ one that was saved before there were repairs.
   journey keeps the rules above.
 - A stint lasts until the district has no work left to hand out, the crew is due a rest, or the plan
   ends. After every 12 hours of work, a crew rests for 8 where it is. Travel and waiting are neither.
-- An extra crew never makes things worse. Of the plans for 3 crews up to the chief's number, the one
-  that's used has least work left, then the soonest finish, then the most crews. A crew with no stint
-  stands by.
+- An extra crew can delay a district, though never the whole plan. Of the plans for 3 crews up to the
+  chief's number, the one that's used has least work left, then the soonest finish, then the most crews.
+  A crew with no stint stands by.
 - The plan ends at Sun 24:00, or at Fri 00:00 if any place reopens "Fri or later". If a stint or a
   journey runs past the forecast, the headline says that it assumes calm.
 
