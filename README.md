@@ -109,7 +109,7 @@ The brief leaves the rest open, and this is what was decided.
   hardest-hit line but such a crew does, the verdict says which and when.
 - A closure is only blamed for that if the crew would be in time with everything open. Otherwise the
   line's worst wind is said to pass too late. A site that reaches no line reads "No way through" if a
-  closure is blamed for any of them, and otherwise "Not within the forecast".
+  closure is blamed for any of them, and otherwise "Not in time".
 - There's one saved drill. If its track isn't a ready-made one, choosing a ready-made storm asks
   first. Keep, or Escape, changes nothing. Replace loads the track, and Undo brings the old one back.
   The forecast error, the limits, the number of crews and the chosen site stay as they are.

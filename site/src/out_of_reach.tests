@@ -49,7 +49,7 @@ test "when no place closes, no site blames a closure" with test_tabs {
 
   tab = open_drill(Drill { track, error: 25, limits: Limits { crews: 105, ferries: 105 } })
   for depot in Depot.all { expect reason_for(tab, depot.label, "Quilo") == too_late }
-  expect tab.texts(css(".average")) == List.filled(8, "Not within the forecast")
+  expect tab.texts(css(".average")) == List.filled(8, "Not in time")
   briefing = briefing_of(tab)
   expect not briefing.contains("Closed") and not briefing.contains("No way through")
 }

@@ -89,13 +89,11 @@ fn roundabout_prospects(stint: Order, is_chosen: Bool) -> Text {
   "{direct} One reaches {stint.to().label()} from another repair by {hour_text(stint.starts)}."
 }
 
-const not_in_time = "Not within the forecast"
-
 pub fn average_text(site: Site, targets: [Target], survey: Survey) -> Text {
   if site.journeys.is_empty() { return "" }
   average = site.average_arrival() else {
     is_cut_off = targets.any(target => obstacle(site.depot, target, survey) == :closure)
-    return if is_cut_off { "No way through" } else { not_in_time }
+    return if is_cut_off { "No way through" } else { "Not in time" }
   }
 
   if site.reached_count() == site.journeys.size { return minute_text(average) }
@@ -103,7 +101,7 @@ pub fn average_text(site: Site, targets: [Target], survey: Survey) -> Text {
 }
 
 pub fn arrival_text(journey: Journey?) -> Text {
-  hour_text(journey?.arrives() else return not_in_time)
+  hour_text(journey?.arrives() else return "Not within the forecast")
 }
 
 pub table obstacle_text(cause: Obstacle) -> Str {
