@@ -202,9 +202,10 @@ Closures and staging:
 - **Hardest-hit lines.** Each is damaged and listed once, worst first. A damaged line is only left out
   if the list is full of ones that are at least as bad.
 - **The Staging tab's journeys.** Each runs unbroken from the depot to a hardest-hit line, sets out no
-  sooner than the hour that's found for that line's worst wind, and ends within the forecast. No journey that keeps the rules
-  arrives sooner, or as soon with less travel. A line is only out of reach if no journey keeps them. A
-  site's average arrival is that of the lines it reaches (journey.stet and staging.stet).
+  sooner than the hour that's found for that line's worst wind, and ends within the forecast. No journey
+  that keeps the rules arrives sooner, or as soon with less travel. A line is only out of reach if no
+  journey keeps them. A site's average arrival is that of the lines it reaches (journey.stet and
+  staging.stet).
 - **Why a line is out of reach.** The cause that's found is a closure if, and only if, some journey would
   be in time with everything open (staging.stet). The words for each cause are only tested.
 - **Ferries.** A crew only gets to another island on a ferry that runs there, and only once any closure
@@ -252,7 +253,8 @@ The islands and the storm:
   So each stint's crew, district, times and travel are compared with a slow, plain model
   (repairs_model.tests), on the ready-made storms, on generated drills and choices of site, and on
   generated closures. The order of the districts is checked against the owner's cases.
-- That the verdict never calls a line out of reach that the repair plan gets to within the forecast.
+- That the verdict never says that no hardest-hit line can be reached while the repair plan gets to one
+  within the forecast (out_of_reach.tests).
 - What each edit does to a waypoint.
 - All that the page draws and says, and its dragging, keys, undo and saving. For one drill whose five
   tracks differ, the whole briefing is compared with site/src/golden/briefing.txt, and the timetable

@@ -37,7 +37,8 @@ pub fn Survey.new(courses: [Course], cone: Cone, limits: Limits) -> Survey {
   Survey.of(place => exposure_of(place, courses, cone, limits))
 }
 
-// Crews only wait for the worst wind at a damaged district, so no other place needs a closer look.
+// Crews only set out for a district whose poles can be damaged, so only there is the hour of the
+// worst wind looked into.
 fn exposure_of(place: Place, courses: [Course], cone: Cone, limits: Limits) -> Exposure {
   claim result.by_track == winds_at(place, courses)
     and result.between == cone.winds_over(place.spots())
