@@ -1,8 +1,6 @@
 import test_tabs { css, open_tab }
 import ./rules/islands { Depot }
-import ./rules/samples { lingering_drill, uncertain_drill }
-import ./rules/scenarios { Scenario }
-import ./rules/survey { Limits }
+import ./rules/samples { drill_of, lingering_drill, no_safe_site_drill, uncertain_drill }
 import ./steps { open_drill }
 
 // Its closing times were checked apart from the page, from exact distances to each line and route.
@@ -62,7 +60,7 @@ test "when the forecast ends in mid-storm, the page's verdict and the briefing's
 }
 
 test "when no depot is safe, the briefing names no site and no journey" {
-  drill = Drill { track: Scenario.giant.track(), error: 80, limits: Limits { crews: 40 } }
+  drill = no_safe_site_drill()
   lines = briefing(drill, Plan(drill)).lines()
   expect lines[2]
     == "No staging site is safe. Every depot gets 40 km/h or more on at least one tested track. Hold crews off the islands."
@@ -124,7 +122,7 @@ test "the briefing says which storm it's for, and has the repairs that the tab s
 }
 
 fn crossing_briefing(choice: Depot?) -> Text {
-  drill = Drill { track: Scenario.crossing.track(), error: 25, choice }
+  drill = Drill { ..drill_of(:crossing), choice }
   briefing(drill, Plan(drill))
 }
 

@@ -2,7 +2,7 @@
 import json
 import test_tabs { BrowserTab, css, open_blank_tab, open_tab }
 import ./rules/plan { Drill }
-import ./rules/samples { harmless_drill }
+import ./rules/samples { drill_of, harmless_drill }
 import ./rules/scenarios { Scenario }
 import ./steps { drag_on_chart, is_inside, open_drill, pull, saved_drill }
 
@@ -128,7 +128,7 @@ test "making or dropping a choice is one step to undo, and is saved" {
   expect_emba(tab)
   tab.click(follow)
   expect_as_ranked(tab)
-  expect saved_drill(tab) == Drill { track: Scenario.crossing.track(), error: 25 }
+  expect saved_drill(tab) == drill_of(:crossing)
   tab.click("Undo")
   expect_emba(tab)
   expect tab.is_disabled("Undo")
@@ -253,7 +253,7 @@ test "a choice that's made in another tab shows in this one" {
 }
 
 test "at 1280 by 720, the last site's button and its whole plan show without scrolling" {
-  tab = open_drill(Drill { track: Scenario.crossing.track(), error: 25, choice: :corvo_airfield })
+  tab = open_drill(Drill { ..drill_of(:crossing), choice: :corvo_airfield })
   tab.resize(1280, 720)
   panel = tab.bounding_box(css(".panel"))
   expect is_inside(tab.bounding_box(follow), tab.bounding_box(css(".verdict")))

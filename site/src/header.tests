@@ -1,6 +1,5 @@
 import test_tabs { BrowserTab, css, open_tab }
-import ./rules/plan { Drill }
-import ./rules/samples { lingering_drill }
+import ./rules/samples { drill_of, lingering_drill }
 import ./steps { drag_on_chart, open_drill, saved_drill }
 
 with test_tabs
@@ -49,7 +48,7 @@ test "a ready-made storm is replaced without a question, and the forecast error 
   for scenario in Scenario.all.reversed() {
     tab.type("Storm", scenario.label)
     expect not is_asking(tab)
-    expect saved_drill(tab) == Drill { track: scenario.track(), error: 40 }
+    expect saved_drill(tab) == drill_of(scenario, error: 40)
   }
 }
 

@@ -1,8 +1,7 @@
 import ./rules/damage { hardest_hit }
 import ./rules/islands { Place }
-import ./rules/samples { closed_until, harmless_drill }
+import ./rules/samples { closed_until, drill_of, harmless_drill, no_safe_site_drill }
 import ./rules/scenarios { Scenario }
-import ./rules/survey { Limits }
 import ./rules/staging { rank_sites }
 
 fn best_site(closures: [(Place, Int)]) -> Site {
@@ -42,12 +41,12 @@ test "no time is promised for a line whose ferries never reopen" {
 expect best_average([]) == ""
 
 test "no ready-made storm is still over the islands when its forecast ends" {
-  drill = Drill { track: Scenario.all[each(0..Scenario.all.size)].track(), error: 25 }
+  drill = drill_of(Scenario.all[each(0..Scenario.all.size)])
   expect not reason(Plan(drill), drill).contains("The forecast ends")
 }
 
 test "with no safe site, the verdict only says that the storm is still over the islands if it is" {
-  var drill = Drill { track: Scenario.giant.track(), error: 80, limits: Limits { crews: 40 } }
+  var drill = no_safe_site_drill()
   expect reason(Plan(drill), drill).ends_with("Hold crews off the islands.")
   drill.track.move_to(4, 455, 290)
   expect reason(Plan(drill), drill).ends_with(
@@ -77,7 +76,7 @@ test "a chosen site isn't called the calmest, even when it is" {
 }
 
 test "a choice that's ruled out is named as such, before the verdict that the ranking gives" {
-  drill = Drill { track: Scenario.crossing.track(), error: 25, choice: :galang_works }
+  drill = Drill { ..drill_of(:crossing), choice: :galang_works }
   expect verdict(drill)
     == "Stage crews at Pandi camp. Your choice, Galang works, is ruled out. Pandi camp ranks first. "
       + "{stays_below} Crews reach the 3 hardest-hit lines by Wed 21:00."
@@ -87,8 +86,7 @@ test "a choice that's ruled out is named as such, before the verdict that the ra
 }
 
 test "a choice doesn't stage crews when no site is safe" {
-  limits = Limits { crews: 40 }
-  expect verdict(Drill { track: Scenario.giant.track(), error: 80, limits, choice: :emba_wharf })
+  expect verdict(Drill { ..no_safe_site_drill(), choice: :emba_wharf })
     == "No staging site is safe. Your choice, Emba wharf, is ruled out. "
       + "Every depot gets 40 km/h or more on at least one tested track. Hold crews off the islands."
 }

@@ -1,7 +1,6 @@
 import test_tabs { BrowserTab, css }
 import ../rules/plan { Drill }
-import ../rules/samples { harmless_drill, lingering_drill }
-import ../rules/scenarios { Scenario }
+import ../rules/samples { drill_of, harmless_drill, lingering_drill, no_safe_site_drill }
 import ../rules/survey { Limits }
 import ../steps { is_inside, open_drill }
 
@@ -11,10 +10,6 @@ fn open_repairs(drill: Drill) -> BrowserTab {
   tab = open_drill(drill)
   tab.click("Repairs")
   tab
-}
-
-fn drill_of(scenario: Scenario, crew_count: Int = 6) -> Drill {
-  Drill { track: scenario.track(), error: 25, crew_count }
 }
 
 fn orders(tab: BrowserTab, crew: Int) -> List<Text> {
@@ -72,11 +67,11 @@ test "a bar has travel, work and rest at their own hours, under the days' names"
 
 test "a crew with no stint stands by" {
   (drill, first_idle) = each(
-    (drill_of(:crossing, crew_count: 12), 12),
+    (Drill { ..drill_of(:crossing), crew_count: 12 }, 12),
     (lingering_drill(), 4),
-    (Drill { ..drill_of(:recurving, crew_count: 5), error: 40 }, 5),
+    (Drill { ..drill_of(:recurving, error: 40), crew_count: 5 }, 5),
     (Drill { ..drill_of(:stalling), limits: Limits { crews: 120 } }, 6),
-    (Drill { ..drill_of(:giant), error: 80, limits: Limits { crews: 40 } }, 1),
+    (no_safe_site_drill(), 1),
     (harmless_drill(), 1),
   )
   tab = open_repairs(drill)
@@ -93,7 +88,7 @@ test "at 1280 by 720, all of the first storm's plan shows without scrolling" {
 }
 
 test "at 1280 by 720, the tabs and the plan fit the panel's width, and no order is broken" {
-  tab = open_repairs(drill_of(:giant, crew_count: 12))
+  tab = open_repairs(Drill { ..drill_of(:giant), crew_count: 12 })
   tab.resize(1280, 720)
   panel = tab.bounding_box(css("aside"))
   expect tab.bounding_boxes(css("[role=tab], .headline")).all(box => is_inside(box, panel))

@@ -1,7 +1,7 @@
 import json
 import test_tabs { BrowserTab, css, open_blank_tab, open_tab }
 import ../rules/plan { Drill }
-import ../rules/samples { harmless_drill }
+import ../rules/samples { drill_of, harmless_drill, no_safe_site_drill }
 import ../rules/scenarios { Scenario }
 import ../rules/survey { Limits }
 import ../steps { open_drill, pull, saved_drill }
@@ -10,8 +10,8 @@ with test_tabs
 
 const calm = "This assumes calm after the forecast ends."
 
-fn open_repairs(scenario: Scenario, error: Int = 25, limits: Limits = Limits {}) -> BrowserTab {
-  tab = open_drill(Drill { track: scenario.track(), error, limits })
+fn open_repairs(drill: Drill) -> BrowserTab {
+  tab = open_drill(drill)
   tab.click("Repairs")
   tab
 }
@@ -84,11 +84,11 @@ test "the number of crews is undone, saved, and kept for another storm" {
   expect tab.value("Crews") == "3"
   tab.type("Storm", "Turning north")
   expect tab.value("Crews") == "3"
-  expect saved_drill(tab) == Drill { track: Scenario.recurving.track(), error: 25, crew_count: 3 }
+  expect saved_drill(tab) == Drill { ..drill_of(:recurving), crew_count: 3 }
 }
 
 test "a district that's unfinished comes last, with what's left and no time" {
-  tab = open_repairs(:giant)
+  tab = open_repairs(drill_of(:giant))
   expect headline(tab) == "With 6 crews, 12 crew-hours are left at Sun 24:00. {calm}"
   expect districts(tab).reversed()[..2]
     == ["Aluna, 13 crew-hours, 12 crew-hours left", "Jari, 21 crew-hours, Sun 24:00"]
@@ -97,7 +97,7 @@ test "a district that's unfinished comes last, with what's left and no time" {
 }
 
 test "the repairs are hidden while the storm is dragged, and planned again when it's let go" {
-  tab = open_repairs(:crossing)
+  tab = open_repairs(drill_of(:crossing))
   pull(tab, (50, 190), (650, 520))
   expect headline(tab) == "" and tab.is_visible("The repairs are planned again when you let go.")
   tab.pointer_up()
@@ -114,19 +114,18 @@ test "the plan is from the recommended site, whichever is shown on the Staging t
 }
 
 test "one crew-hour is in the singular" {
-  tab = open_repairs(:stalling, limits: Limits { crews: 120 })
+  tab = open_repairs(Drill { ..drill_of(:stalling), limits: Limits { crews: 120 } })
   expect headline(tab) == "With 6 crews, all power is back by Thu 17:00."
   expect districts(tab).has("Lomi, 1 crew-hour, Tue 09:00")
 }
 
 test "without a safe site, every damaged district has all of its work left" {
-  tab = open_repairs(:giant, error: 80, limits: Limits { crews: 40 })
+  tab = open_repairs(no_safe_site_drill())
   expect headline(tab) == "No repairs are planned without a safe site."
   expect districts(tab).size == 16 and districts(tab).has("Lomi, 66 crew-hours, 66 crew-hours left")
 }
 
 test "without damage, no district is listed" {
-  tab = open_drill(harmless_drill())
-  tab.click("Repairs")
+  tab = open_repairs(harmless_drill())
   expect headline(tab) == "No repairs are needed." and districts(tab).is_empty()
 }

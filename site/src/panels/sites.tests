@@ -3,9 +3,7 @@ import test_tabs { css, open_tab }
 import ../rules/damage { work_needed }
 import ../rules/islands { District }
 import ../rules/plan { Drill, Plan }
-import ../rules/samples { bent_drill, slipping_drill, small_storm, westward }
-import ../rules/scenarios { Scenario }
-import ../rules/survey { Limits }
+import ../rules/samples { bent_drill, no_safe_site_drill, slipping_drill, small_storm, westward }
 import ../steps { open_drill, open_westward }
 
 with test_tabs
@@ -65,7 +63,7 @@ test "another site's journeys can be shown, until it's ruled out" {
 }
 
 test "when no depot is safe, none is recommended" {
-  tab = open_drill(Drill { track: Scenario.giant.track(), error: 80, limits: Limits { crews: 40 } })
+  tab = open_drill(no_safe_site_drill())
   expect tab.texts(css(".verdict h2")) == ["No staging site is safe"]
   expect tab.count(css(".verdict.is-closed")) == 1 and tab.count(css(".verdict.is-open")) == 0
   expect tab.count(css(".site")) == 0 and tab.count(css(".ruled-out li")) == 8

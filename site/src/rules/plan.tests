@@ -1,6 +1,9 @@
 import ./geometry { Point }
 import ./islands { places }
-import ./samples { Stops, blow, slipping_drill, small_storm, track_of, westward }
+import ./samples {
+  Stops, bent_drill, blow, drill_of, no_safe_site_drill, slipping_drill, small_storm, track_of,
+  westward,
+}
 import ./scenarios { Scenario }
 
 test "a storm along y = 650 hits Orosa's wooden lines, and leaves the northern depots" {
@@ -27,14 +30,11 @@ test "a small storm that stays over Lomi damages one line, and all eight depots 
 }
 
 test "nothing is recommended when every depot gets the limit's wind" {
-  drill = Drill { track: Scenario.giant.track(), error: 80, limits: Limits { crews: 40 } }
-  expect Plan(drill).recommended() is none
+  expect Plan(no_safe_site_drill()).recommended() is none
 }
 
 test "a depot isn't ranked if a storm that turns back would hit it by straying to one side" {
-  var track = Scenario.recurving.track()
-  track.move_to(4, 930, 610)
-  plan = Plan(Drill { track, error: 25 })
+  plan = Plan(bent_drill(:recurving, 4, 930, 610))
 
   // By Wed 04:00, the storm may be 54 km to the left of its forecast.
   var storm = plan.course(:forecast).storm_at(52 * 60)
@@ -45,9 +45,7 @@ test "a depot isn't ranked if a storm that turns back would hit it by straying t
 }
 
 test "of two sites whose crews arrive together, the one that needs less travel is recommended" {
-  var track = Scenario.crossing.track()
-  track.move_to(1, 1100, 720)
-  sites = Plan(Drill { track, error: 25 }).sites
+  sites = Plan(bent_drill(:crossing, 1, 1100, 720)).sites
   expect sites[0].average_arrival() == sites[1].average_arrival()
   expect sites[..2].map(site => (site.depot, site.journeys.filter_map(it => it?.travel_hours())))
     == [(:pandi_camp, [15, 14, 11]), (:mirra_mill, [12, 21, 8])]
@@ -74,7 +72,7 @@ test "more forecast error doesn't let a depot back in" {
 }
 
 test "a ferry is closed for as long as a storm between the five tracks is over it" {
-  plan = Plan(Drill { track: Scenario.stalling.track(), error: 80 })
+  plan = Plan(drill_of(:stalling, error: 80))
   expect closure_at(plan, :ferry(:mirra_quilo)).closes <= 48 + 5
   expect closure_at(plan, :ferry(:kessa_quilo)).reopens >= 72 + 11
 }
@@ -90,7 +88,7 @@ fn is_within_an_hour(found: Closure?, wanted: Closure?) -> Bool {
 }
 
 test "on a ready-made storm at 25 km a day, the tracks between move no time by over an hour" {
-  plan = Plan(Drill { track: Scenario.all[each(0..Scenario.all.size)].track(), error: 25 })
+  plan = Plan(drill_of(Scenario.all[each(0..Scenario.all.size)]))
   for place in places {
     of_five = closure_on(plan.courses, place, Limits {})
     expect is_within_an_hour(plan.survey.at(place).closure, of_five)
@@ -110,8 +108,7 @@ test "on a ready-made storm at 80 km a day, each time is within an hour of that 
 // The claims speak of each step's ceiling. This reads the wind itself, minute by minute.
 test "no ranked site or sailing meets the limit's wind on any tested track" {
   for scenario in Scenario.all {
-    drill = Drill { track: scenario.track(), error: 25 }
-    plan = Plan(drill)
+    plan = Plan(drill_of(scenario))
     expect plan.targets.size == 3 and plan.recommended()?.reached_count() == 3
     for site in plan.sites {
       expect strongest_at(plan, site.depot.position, 0, 96) < 60.0
@@ -205,7 +202,7 @@ test "no storm from far left to far right is windier than the plan says, or find
 
 test "on each ready-made storm, the plan allows for every track at every place" {
   set_time_limit(120s)
-  drill = Drill { track: Scenario.all[each(0..Scenario.all.size)].track(), error: each(25, 80) }
+  drill = drill_of(Scenario.all[each(0..Scenario.all.size)], error: each(25, 80))
   plan = Plan(drill)
   for place in places { expect_allowed_for(drill, plan, place, 128, 0) }
 }

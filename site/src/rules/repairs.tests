@@ -2,13 +2,12 @@ import ./clock { hour_text }
 import ./islands { Depot }
 import ./plan { Drill, ForecastError }
 import ./repairs_model { Model, stints_of }
-import ./samples { Stops, harmless_drill, lingering_drill, orders_text, track_of, uncertain_drill }
+import ./samples {
+  Stops, drill_of, harmless_drill, lingering_drill, no_safe_site_drill, orders_text, track_of,
+  uncertain_drill,
+}
 import ./scenarios { Scenario }
 import ./survey { Limits }
-
-fn plan_of(scenario: Scenario, error: Int = 25, crew_limit: Int = 60) -> Plan {
-  Plan(Drill { track: scenario.track(), error, limits: Limits { crews: crew_limit } })
-}
 
 fn summaries(repairs: Repairs) -> List<Text> {
   repairs.districts.map(repair => {
@@ -34,7 +33,7 @@ fn all_back_by(repairs: Repairs) -> Text {
 }
 
 test "six crews have the power back after Straight across, soonest first and then by name" {
-  repairs = Repairs(plan_of(:crossing), 6)
+  repairs = Repairs(Plan(drill_of(:crossing)), 6)
   expect all_back_by(repairs) == "Fri 05:00" and repairs.runs_past_forecast()
   expect summaries(repairs) == [
     "Lomi (32) Wed 13:00", "Hinala (12) Wed 21:00", "Galang (18) Thu 05:00", "Faro (34) Thu 17:00",
@@ -43,7 +42,7 @@ test "six crews have the power back after Straight across, soonest first and the
 }
 
 test "crews 1 to 3 start on the worst lines, and crew 5 goes from one district to the next" {
-  crews = Repairs(plan_of(:crossing), 6).crews
+  crews = Repairs(Plan(drill_of(:crossing)), 6).crews
   firsts = crews[..3].filter_map(crew => crew.orders.first_where(order => order.duty is :work(_)))
   expect firsts.map(stint => "{stint.to().label()} {hour_text(stint.starts)}")
     == ["Faro Wed 21:00", "Lomi Wed 01:00", "Galang Wed 13:00"]
@@ -54,7 +53,7 @@ test "crews 1 to 3 start on the worst lines, and crew 5 goes from one district t
 }
 
 test "three crews take until Saturday, and twelve finish within the forecast with one to spare" {
-  plan = plan_of(:crossing)
+  plan = Plan(drill_of(:crossing))
   expect all_back_by(Repairs(plan, 3)) == "Sat 23:00"
   repairs = Repairs(plan, 12)
   expect all_back_by(repairs) == "Thu 20:00" and not repairs.runs_past_forecast()
@@ -62,7 +61,7 @@ test "three crews take until Saturday, and twelve finish within the forecast wit
 }
 
 test "the super typhoon needs a seventh crew to finish within the week" {
-  plan = plan_of(:giant)
+  plan = Plan(drill_of(:giant))
   repairs = Repairs(plan, 6)
   expect repairs.work_left() == 12
   expect summaries(repairs).has("Jari (21) Sun 24:00")
@@ -78,7 +77,7 @@ test "when the forecast ends in mid-storm, only what's behind the storm is repai
 }
 
 test "a fifth crew stands by where using it would take an hour longer" {
-  plan = plan_of(:recurving, error: 40)
+  plan = Plan(drill_of(:recurving, error: 40))
   expect all_back_by(Repairs(plan, 4)) == "Fri 04:00"
   repairs = Repairs(plan, 5)
   expect all_back_by(repairs) == "Fri 04:00" and standing_by(repairs) == [5]
@@ -88,7 +87,7 @@ test "a fifth crew stands by where using it would take an hour longer" {
 }
 
 test "a district that never closes can still need work" {
-  plan = plan_of(:stalling, crew_limit: 120)
+  plan = Plan(Drill { ..drill_of(:stalling), limits: Limits { crews: 120 } })
   repairs = Repairs(plan, 6)
   expect plan.survey.at(:district(:lomi)).stays_open()
   expect summaries(repairs).has("Lomi (1) Tue 09:00") and working_at(repairs, :lomi) == [4]
@@ -96,7 +95,7 @@ test "a district that never closes can still need work" {
 }
 
 test "with no safe site all the work is left, and the districts are in order of name" {
-  repairs = Repairs(plan_of(:giant, error: 80, crew_limit: 40), 6)
+  repairs = Repairs(Plan(no_safe_site_drill()), 6)
   expect repairs.crews.is_empty() and repairs.districts.size == 16
   expect repairs.districts.all(repair => repair.left == repair.work and repair.back is none)
   worst = repairs.districts.max_by(repair => repair.work)
@@ -131,13 +130,12 @@ fn expect_as_modeled(drill: Drill, crew_count: CrewCount) {
 
 test "on each ready-made storm, the plan is that of a plain model" {
   set_time_limit(120s)
-  track = Scenario.all[each(0..Scenario.all.size)].track()
-  expect_as_modeled(Drill { track, error: each(0, 40) }, 12)
+  expect_as_modeled(drill_of(Scenario.all[each(0..Scenario.all.size)], error: each(0, 40)), 12)
 }
 
 test "whichever depot is chosen, and whether or not it's safe, the plan is that of a plain model" {
   set_time_limit(120s)
-  drill = each(Drill { track: Scenario.crossing.track(), error: 25 }, lingering_drill())
+  drill = each(drill_of(:crossing), lingering_drill())
   expect_as_modeled(Drill { ..drill, choice: Depot.all[each(0..Depot.all.size)] }, 6)
 }
 
@@ -158,7 +156,7 @@ test "any drill's plan is that of a plain model" (
 
 test "an extra crew never leaves more work, or as much and a later finish" {
   set_time_limit(120s)
-  plan = plan_of(Scenario.all[each(0..Scenario.all.size)], error: 40)
+  plan = Plan(drill_of(Scenario.all[each(0..Scenario.all.size)], error: 40))
   results = List.filled_by(10, extra => {
     repairs = Repairs(plan, 3 + extra)
     (repairs.work_left(), repairs.finish())

@@ -38,18 +38,24 @@ pub fn slipping_drill() -> Drill {
   Drill { track: small_storm((1020, 780), (680, 20), 200), error: 80 }
 }
 
-// "Straight across", but it turns back and is still by Iloa's pier when the forecast ends.
-pub fn lingering_drill() -> Drill {
-  var track = Scenario.crossing.track()
-  track.move_to(4, 650, 520)
-  Drill { track, error: 25 }
+// A ready-made storm, with a new drill's limits and crews.
+pub fn drill_of(scenario: Scenario, error: Int = 25) -> Drill {
+  Drill { track: scenario.track(), error }
 }
 
 // A ready-made storm with one of its waypoints dragged somewhere else.
 pub fn bent_drill(scenario: Scenario, index: Size, x: Int, y: Int) -> Drill {
-  var track = scenario.track()
-  track.move_to(index, x, y)
-  Drill { track, error: 25 }
+  var drill = drill_of(scenario)
+  drill.track.move_to(index, x, y)
+  drill
+}
+
+// "Straight across", but it turns back and is still by Iloa's pier when the forecast ends.
+pub fn lingering_drill() -> Drill { bent_drill(:crossing, 4, 650, 520) }
+
+// "Super typhoon", with so much error and so low a limit that every depot closes.
+pub fn no_safe_site_drill() -> Drill {
+  Drill { ..drill_of(:giant, error: 80), limits: Limits { crews: 40 } }
 }
 
 // A weak, small storm that passes south of every island.
