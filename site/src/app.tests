@@ -1,5 +1,5 @@
 import test_tabs { BoundingBox, BrowserTab, css, open_tab }
-import ./steps { is_inside, open_westward }
+import ./steps { is_inside }
 
 with test_tabs
 
@@ -8,18 +8,6 @@ test "the chart shows every district, ferry and depot" {
   expect tab.count(css(".district")) == 17
   expect tab.count(css(".ferry")) == 10
   expect tab.count(css(".depot[data-place]")) == 8
-}
-
-test "the briefing has the recommendation, the journeys and every place's times" {
-  tab = open_westward(650)
-  tab.click("Download a briefing")
-  text = tab.downloads()[0].text()
-  expect text.contains("Stage crews at Galang works.")
-  expect text.contains("Crews stop at 60 km/h, and ferries at 50 km/h.")
-  expect text.contains("To Osha: Wed 12:00\n    Tue 20:00  Drive to Galang, 1 h\n")
-  expect text.contains("To Quilo: Not within the forecast\n")
-  expect text.contains("\n  Nuvo                  Closed Tue 07:00 to Wed 16:00\n")
-  expect text.lines().count(line => line.contains("Closed ") or line.contains("Stays open")) == 35
 }
 
 test "the help opens and closes, and keeps the shortcuts to itself" {

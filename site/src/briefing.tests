@@ -1,7 +1,7 @@
 import test_tabs { css, open_tab }
 import ./rules/islands { Depot }
 import ./rules/samples { drill_of, lingering_drill, no_safe_site_drill, uncertain_drill }
-import ./steps { open_drill }
+import ./steps { download_briefing, open_drill, open_westward }
 
 // Its closing times were checked apart from the page, from exact distances to each line and route.
 // The Iloa–Nuvo and Kessa–Quilo ferries are met side on, so their spots close them an hour sooner.
@@ -10,13 +10,23 @@ import ./steps { open_drill }
 // rules/repairs_model.tests.
 const expected: Str = embed "golden/briefing.txt"
 
-test "the briefing has every site, each leg from the best, and each closure on any track"
+test "the briefing has every site, each leg from the staging site, and each closure on any track"
     with test_tabs {
   tab = open_drill(uncertain_drill())
   tab.click("Far right")
   tab.click("Emba wharf")
-  tab.click("Download a briefing")
-  expect tab.downloads()[0].text() == expected
+  expect download_briefing(tab) == expected
+}
+
+test "the briefing gives an unreached line no time, and lists every place" with test_tabs {
+  tab = open_westward(650)
+  text = download_briefing(tab)
+  expect text.contains("Stage crews at Galang works.")
+  expect text.contains("Crews stop at 60 km/h, and ferries at 50 km/h.")
+  expect text.contains("To Osha: Wed 12:00\n    Tue 20:00  Drive to Galang, 1 h\n")
+  expect text.contains("To Quilo: Not within the forecast\n")
+  expect text.contains("\n  Nuvo                  Closed Tue 07:00 to Wed 16:00\n")
+  expect text.lines().count(line => line.contains("Closed ") or line.contains("Stays open")) == 35
 }
 
 test "the timetable and the chart give the briefing's times, whichever track is shown"
@@ -49,14 +59,13 @@ test "when the forecast ends in mid-storm, the page's verdict and the briefing's
     with test_tabs {
   tab = open_drill(lingering_drill())
   expect tab.texts(css(".verdict h2")) == ["Stage crews at Pandi camp"]
-  verdict = tab.texts(css(".verdict p"))[0]
-  expect verdict.ends_with(
+  reason = tab.texts(css(".verdict p"))[0]
+  expect reason.ends_with(
     ". The forecast ends with the storm still over the islands, so a site that's safe until then may be hit later."
   )
   tab.click("Closing times")
   expect tab.texts(css("tr:has([data-name='Iloa–Nuvo ferry']) .reopens")) == ["Fri or later"]
-  tab.click("Download a briefing")
-  expect tab.downloads()[0].text().lines()[2] == "Stage crews at Pandi camp. {verdict}"
+  expect download_briefing(tab).lines()[2] == "Stage crews at Pandi camp. {reason}"
 }
 
 test "when no depot is safe, the briefing names no site and no journey" {
@@ -85,8 +94,7 @@ test "when no depot is safe, the briefing names no site and no journey" {
 test "the briefing says which storm it's for, and has the repairs that the tab shows"
     with test_tabs {
   tab = open_tab("/")
-  tab.click("Download a briefing")
-  text = tab.downloads()[0].text()
+  text = download_briefing(tab)
   expect text.lines().count(line => line.starts_with("     Reach ")) == 5
   expect text.contains("""
       C  Tue 14:00, at (750, 462), with 205 km/h
@@ -108,7 +116,6 @@ test "the briefing says which storm it's for, and has the repairs that the tab s
 
   tab.click("Repairs")
   tab.type("Crews", "12")
-  tab.click("Download a briefing")
   var shown = "Crews' orders\n"
   for crew in 1..=11 {
     tab.click(css("[data-crew='{crew}'] summary"))
@@ -118,7 +125,7 @@ test "the briefing says which storm it's for, and has the repairs that the tab s
     }
   }
 
-  expect tab.downloads()[1].text().contains("{shown}  Crew 12: Stands by\n\n")
+  expect download_briefing(tab).contains("{shown}  Crew 12: Stands by\n\n")
 }
 
 fn crossing_briefing(choice: Depot?) -> Text {

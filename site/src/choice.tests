@@ -1,15 +1,14 @@
 // Choosing the staging site, across the verdict, the list, the repairs and the chart.
-import json
-import test_tabs { BrowserTab, css, open_blank_tab, open_tab }
+import test_tabs { BrowserTab, css, open_tab }
 import ./rules/plan { Drill }
 import ./rules/samples { drill_of, harmless_drill }
-import ./rules/scenarios { Scenario }
-import ./steps { drag_on_chart, is_inside, open_drill, pull, saved_drill }
+import ./steps {
+  assumes_calm, districts, download_briefing, drag_on_chart, is_inside, open_drill, open_save_with,
+  pull, repairs_headline, saved_drill, stays_below, verdict,
+}
 
 with test_tabs
 
-const stays_below = "It stays below 60 km/h on all 5 tested tracks and between them."
-const calm = "This assumes calm after the forecast ends."
 const follow = "Follow the ranking"
 
 fn stage_at(tab: BrowserTab, site: Str) {
@@ -24,18 +23,6 @@ fn staged_at(site: Str) -> BrowserTab {
   tab
 }
 
-fn verdict(tab: BrowserTab) -> Text { tab.texts(css(".verdict :is(h2, p)")).join(". ") }
-
-fn repairs(tab: BrowserTab) -> Text {
-  tab.click("Repairs")
-  tab.texts(css(".headline")).join("|")
-}
-
-// Each district, with its work and when its power is back.
-fn districts(tab: BrowserTab) -> List<List<Text>> {
-  tab.texts(css(".districts tbody :is(b, span)")).chunks(3).map(cells => cells.map(cell => cell))
-}
-
 fn open_site(tab: BrowserTab) -> Text { tab.texts(css(".shown .site b")).join("|") }
 fn marked(tab: BrowserTab) -> Text { tab.texts(css("li:has(> .choice) b")).join("|") }
 fn highlighted(tab: BrowserTab) -> Text? { tab.attribute(css(".depot.best"), "data-place") }
@@ -44,7 +31,7 @@ fn expect_as_ranked(tab: BrowserTab) {
   expect verdict(tab)
     == "Stage crews at Pandi camp. {stays_below} Crews reach the 3 hardest-hit lines by Wed 21:00."
   expect not tab.is_visible(follow) and highlighted(tab) == "pandi_camp"
-  expect repairs(tab) == "With 6 crews, all power is back by Fri 05:00. {calm}"
+  expect repairs_headline(tab) == "With 6 crews, all power is back by Fri 05:00. {assumes_calm}"
   tab.click("Staging")
   expect marked(tab) == ""
 }
@@ -54,20 +41,14 @@ fn expect_emba(tab: BrowserTab) {
     == "Stage crews at Emba wharf. Your choice, ranked 4 of 5. {stays_below} "
       + "Crews reach the 3 hardest-hit lines by Wed 21:00."
   expect tab.is_visible(follow) and highlighted(tab) == "emba_wharf"
-  expect repairs(tab) == "With 6 crews, all power is back by Fri 12:00. {calm}"
+  expect repairs_headline(tab) == "With 6 crews, all power is back by Fri 12:00. {assumes_calm}"
   tab.click("Staging")
   expect marked(tab) == "Emba wharf" and open_site(tab) == "Emba wharf"
 }
 
 test "opening a site chooses nothing, on a fresh page or in a drill from before there were choices" {
-  tab = open_blank_tab()
-  if each(false, true) {
-    track = json.encode(Scenario.crossing.track())
-    rest = `,"error":25,"limits":{"crews":60,"ferries":50},"crew_count":6}`
-    tab.store(:local, "drill", `{"track":` + track + rest)
-  }
-
-  tab.visit("/")
+  older = `"error":25,"limits":{"crews":60,"ferries":50},"crew_count":6`
+  tab = if each(false, true) { open_save_with(:crossing, older) } else { open_tab("/") }
   tab.click("Emba wharf")
   expect open_site(tab) == "Emba wharf" and tab.is_disabled("Undo")
   expect_as_ranked(tab)
@@ -85,16 +66,15 @@ test "Stage here moves the verdict, the repairs, the chart's crews and the brief
   tab.click("Pandi camp")
   expect open_site(tab) == "Pandi camp" and marked(tab) == "Emba wharf"
   tab.click("Repairs")
-  expect districts(tab)[0] == ["Hinala", "12 crew-hours", "Thu 00:00"]
+  expect districts(tab)[0] == "Hinala, 12 crew-hours, Thu 00:00"
   ways = tab.attribute(css(".route"), "d") else ""
   expect ways.starts_with("M940 120L") and not ways.contains("836 747")
   tab.click(css("[data-crew='2'] summary"))
   stint = tab.texts(css(".crew[open] li")).first_where(order => order.contains("Work")) else ""
   expect stint.starts_with("Wed 16:00") and stint.contains("Work at Lomi")
 
-  tab.click("Download a briefing")
-  text = tab.downloads()[0].text()
-  expect text.lines()[2] == verdict(tab) and text.contains("\nRepairs\n  {repairs(tab)}\n")
+  text = download_briefing(tab)
+  expect text.lines()[2] == verdict(tab) and text.contains("\nRepairs\n  {repairs_headline(tab)}\n")
   expect text.contains("\nJourneys from the chosen site\n  To Faro: Wed 21:00\n")
   expect text.contains("  Wed 16:00 to Thu 04:00  Work at Lomi, 12 h\n")
 }
@@ -106,7 +86,7 @@ test "a choice changes no closing time, no district's work and no rank" {
     if site != "" { stage_at(tab, site) }
     ranks = tab.texts(css(".site, .ruled-out li, .depot text"))
     tab.click("Repairs")
-    work = districts(tab).map(row => "{row[0]} {row[1]}").sorted()
+    work = districts(tab).map(row => Text(row.cut_last(',').0)).sorted()
     tab.click("Closing times")
     readings.push(ranks + work + tab.texts(css(".closes, .reopens")))
   }
@@ -120,7 +100,7 @@ test "making or dropping a choice is one step to undo, and is saved" {
   expect verdict(tab)
     == "Stage crews at Corvo airfield. Your choice, ranked 5 of 5. {stays_below} "
       + "Crews reach the 3 hardest-hit lines by Thu 02:00."
-  expect repairs(tab) == "With 6 crews, all power is back by Fri 14:00. {calm}"
+  expect repairs_headline(tab) == "With 6 crews, all power is back by Fri 14:00. {assumes_calm}"
   tab.click("Undo")
   expect_emba(tab)
   tab.reload()
@@ -138,17 +118,18 @@ test "a choice stays through a change of crews or of storm" {
   tab = open_tab("/")
   tab.click("Repairs")
   tab.type("Crews", "12")
-  expect repairs(tab) == "With 12 crews, all power is back by Thu 20:00."
+  expect repairs_headline(tab) == "With 12 crews, all power is back by Thu 20:00."
   stage_at(tab, "Mirra mill")
-  expect repairs(tab) == "With 12 crews, all power is back by Thu 19:00."
+  expect repairs_headline(tab) == "With 12 crews, all power is back by Thu 19:00."
   tab.type("Crews", "6")
-  expect repairs(tab) == "With 6 crews, all power is back by Fri 06:00. {calm}"
+  expect repairs_headline(tab) == "With 6 crews, all power is back by Fri 06:00. {assumes_calm}"
   tab.type("Storm", "Turning north")
   expect verdict(tab).starts_with("Stage crews at Mirra mill. Your choice, ranked 2 of 5. ")
-  expect repairs(tab) == "With 6 crews, all power is back by Fri 05:00. {calm}"
+  expect repairs_headline(tab) == "With 6 crews, all power is back by Fri 05:00. {assumes_calm}"
   tab.type("Storm", "Super typhoon")
   expect verdict(tab).starts_with("Stage crews at Mirra mill. Your choice, ranked 1 of 3. ")
-  expect repairs(tab) == "With 6 crews, 12 crew-hours are left at Sun 24:00. {calm}"
+  expect repairs_headline(tab)
+    == "With 6 crews, 12 crew-hours are left at Sun 24:00. {assumes_calm}"
 }
 
 test "choosing the first-ranked site is a choice too" {
@@ -168,9 +149,10 @@ test "a choice stays through a drag, even if no hardest-hit line can then be rea
     == "Stage crews at Emba wharf. Your choice, ranked 4 of 6. {stays_below} "
       + "From here, crews can't reach a hardest-hit line before the forecast ends. The forecast ends "
       + "with the storm still over the islands, so a site that's safe until then may be hit later."
-  expect repairs(tab) == "With 6 crews, 118 crew-hours are left at Fri 00:00."
-  back = districts(tab).filter(row => not row[2].ends_with(" left")).map(row => "{row[0]} {row[2]}")
-  expect back.first() == "Jari Thu 10:00" and back.last() == "Dalisa Fri 00:00"
+  expect repairs_headline(tab) == "With 6 crews, 118 crew-hours are left at Fri 00:00."
+  back = districts(tab).filter(row => not row.ends_with(" left"))
+  expect back.first() == "Jari, 2 crew-hours, Thu 10:00"
+  expect back.last() == "Dalisa, 9 crew-hours, Fri 00:00"
 }
 
 test "with no damage, a chosen site isn't called the calmest" {
@@ -178,7 +160,7 @@ test "with no damage, a chosen site isn't called the calmest" {
   stage_at(tab, "Quilo school")
   expect verdict(tab)
     == "Stage crews at Quilo school. Your choice, ranked 6 of 6. {stays_below} No line is damaged."
-  expect repairs(tab) == "No repairs are needed."
+  expect repairs_headline(tab) == "No repairs are needed."
 }
 
 test "a choice that's ruled out gives way to the ranking, until it's safe again or dropped" {
@@ -190,7 +172,8 @@ test "a choice that's ruled out gives way to the ranking, until it's safe again 
   )
   expect open_site(tab) == "Mirra mill" and highlighted(tab) == "mirra_mill"
   expect marked(tab) == "Corvo airfield" and tab.count(css(".ruled-out .choice")) == 1
-  expect repairs(tab) == "With 6 crews, 12 crew-hours are left at Sun 24:00. {calm}"
+  expect repairs_headline(tab)
+    == "With 6 crews, 12 crew-hours are left at Sun 24:00. {assumes_calm}"
   if each(false, true) {
     tab.click(follow)
     tab.type("Storm", "Straight across")
@@ -239,10 +222,7 @@ test "a press in the middle of a drag chooses nothing, and doesn't lose the drag
 
 test "a saved choice is read by its depot's name, and a drill with any other name is refused" {
   (name, storm) = each(("mirra_mill", "giant"), ("nowhere", "crossing"))
-  tab = open_blank_tab()
-  track = json.encode(Scenario.giant.track())
-  tab.store(:local, "drill", `{"track":` + track + `,"error":25,"choice":"` + name + `"}`)
-  tab.visit("/")
+  tab = open_save_with(:giant, `"error":25,"choice":"` + name + `"`)
   expect tab.value("Storm") == storm and tab.is_visible(follow) == (name == "mirra_mill")
 }
 

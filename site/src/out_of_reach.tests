@@ -8,13 +8,8 @@ import ./rules/samples { bent_drill }
 import ./rules/scenarios { Scenario }
 import ./rules/survey { Limits }
 import ./rules/track { Strength, Track, Waypoint }
-import ./steps { open_drill }
-import ./wording
-
-fn briefing_of(tab: BrowserTab) -> Text {
-  tab.click("Download a briefing")
-  tab.downloads()[0].text()
-}
+import ./steps { download_briefing, open_drill }
+import ./wording { reason_of }
 
 const too_late =
   "The line's worst wind passes too late for a crew from here to arrive before the forecast ends."
@@ -23,7 +18,7 @@ const cut_off =
   "The way there doesn't reopen in time for a crew to arrive before the forecast ends."
 
 // Opens a site's trip to a line that it can't reach, and gives the reason that's shown.
-fn reason_for(tab: BrowserTab, site: Str, line: Str) -> Text {
+fn trip_reason(tab: BrowserTab, site: Str, line: Str) -> Text {
   tab.click(site)
   tab.click(css("summary", showing: "To {line}"))
   expect tab.texts(css("details[open] summary span")) == ["To {line}", "Not within the forecast"]
@@ -31,14 +26,14 @@ fn reason_for(tab: BrowserTab, site: Str, line: Str) -> Text {
 }
 
 test "a line that's closed until the forecast ends is said to be cut off" with test_tabs {
-  expect reason_for(open_drill(bent_drill(:recurving, 4, 700, 150)), "Quilo school", "Hinala")
+  expect trip_reason(open_drill(bent_drill(:recurving, 4, 700, 150)), "Quilo school", "Hinala")
     == cut_off
 }
 
 test "a line that's too far to reach after its worst wind isn't said to be cut off" with test_tabs {
   var track = Scenario.stalling.track()
   track.set_strength(5, 210)
-  expect reason_for(open_drill(Drill { track, error: 25 }), "Corvo airfield", "Quilo") == too_late
+  expect trip_reason(open_drill(Drill { track, error: 25 }), "Corvo airfield", "Quilo") == too_late
 }
 
 test "when no place closes, no site blames a closure" with test_tabs {
@@ -48,9 +43,9 @@ test "when no place closes, no site blames a closure" with test_tabs {
   ])
 
   tab = open_drill(Drill { track, error: 25, limits: Limits { crews: 105, ferries: 105 } })
-  for depot in Depot.all { expect reason_for(tab, depot.label, "Quilo") == too_late }
+  for depot in Depot.all { expect trip_reason(tab, depot.label, "Quilo") == too_late }
   expect tab.texts(css(".average")) == List.filled(8, "Not in time")
-  briefing = briefing_of(tab)
+  briefing = download_briefing(tab)
   expect not briefing.contains("Closed") and not briefing.contains("No way through")
 }
 
@@ -60,7 +55,7 @@ test "the verdict doesn't deny the repairs of lines that aren't the hardest hit"
     "No site can reach a hardest-hit line before the forecast ends, so this is simply the calmest."
   expect tab.texts(css(".verdict h2")) == ["Stage crews at Quilo school"]
   expect tab.has_text(css(".verdict p"), denial)
-  briefing = briefing_of(tab)
+  briefing = download_briefing(tab)
   expect briefing.contains(denial)
   for name in ["Galang: ", "Lomi: "] {
     expect briefing.lines().any(line => line.contains(name) and line.contains("power back Wed"))
@@ -111,18 +106,18 @@ test "wherever crews stage, no line that the verdict denies is reached by the re
   expect_no_repair_denied(Drill { ..ending.drill(), crew_count })
 }
 
-test "nor is one that a crew only reaches because it's already out on another repair" {
+test "the verdict names a hardest-hit line that a crew only reaches from another repair" {
   var drill = bent_drill(:recurving, 4, 450, 150)
   drill.track.set_strength(4, 280)
   expect_no_repair_denied(drill)
 
   roundabout = "One reaches Corvo from another repair by Thu 21:00."
-  expect wording.reason(Plan(drill), drill).contains(
+  expect reason_of(drill).contains(
     "No crew can go straight from a site to a hardest-hit line before the forecast ends, so this is "
       + "simply the calmest. {roundabout}"
   )
   drill.choice = :mirra_mill
-  expect wording.reason(Plan(drill), drill).contains(
+  expect reason_of(drill).contains(
     "From here, crews can't go straight to a hardest-hit line before the forecast ends. {roundabout}"
   )
 }

@@ -3,6 +3,7 @@ import ./rules/islands { Place }
 import ./rules/samples { closed_until, drill_of, harmless_drill, no_safe_site_drill }
 import ./rules/scenarios { Scenario }
 import ./rules/staging { rank_sites }
+import ./steps { stays_below }
 
 fn best_site(closures: [(Place, Int)]) -> Site {
   survey = closed_until(closures)
@@ -40,16 +41,18 @@ test "no time is promised for a line whose ferries never reopen" {
 
 expect best_average([]) == ""
 
+pub fn reason_of(drill: Drill) -> Text { reason(Plan(drill), drill) }
+
 test "no ready-made storm is still over the islands when its forecast ends" {
   drill = drill_of(Scenario.all[each(0..Scenario.all.size)])
-  expect not reason(Plan(drill), drill).contains("The forecast ends")
+  expect not reason_of(drill).contains("The forecast ends")
 }
 
 test "with no safe site, the verdict only says that the storm is still over the islands if it is" {
   var drill = no_safe_site_drill()
-  expect reason(Plan(drill), drill).ends_with("Hold crews off the islands.")
+  expect reason_of(drill).ends_with("Hold crews off the islands.")
   drill.track.move_to(4, 455, 290)
-  expect reason(Plan(drill), drill).ends_with(
+  expect reason_of(drill).ends_with(
     "Hold crews off the islands. The forecast ends with the storm still over the islands."
   )
 }
@@ -60,33 +63,30 @@ test "a rest that the plan's end cuts short doesn't read as a short one" {
   expect order_text(rest) == "Rest at Jari, past the plan's end"
 }
 
-const stays_below = "It stays below 60 km/h on all 5 tested tracks and between them."
-
-fn verdict(drill: Drill) -> Text {
-  plan = Plan(drill)
-  "{headline(plan)}. {reason(plan, drill)}"
-}
-
 test "a chosen site isn't called the calmest, even when it is" {
-  drill = harmless_drill()
+  var drill = harmless_drill()
+  expect reason_of(drill).ends_with("so this is simply the calmest depot.")
   calmest = Plan(drill).sites[0].depot
-  expect verdict(drill).ends_with("so this is simply the calmest depot.")
-  expect verdict(Drill { ..drill, choice: calmest })
-    == "Stage crews at {calmest.label}. Your choice, ranked 1 of 6. {stays_below} No line is damaged."
+  drill.choice = calmest
+  expect headline(Plan(drill)) == "Stage crews at {calmest.label}"
+  expect reason_of(drill) == "Your choice, ranked 1 of 6. {stays_below} No line is damaged."
 }
 
 test "a choice that's ruled out is named as such, before the verdict that the ranking gives" {
   drill = Drill { ..drill_of(:crossing), choice: :galang_works }
-  expect verdict(drill)
-    == "Stage crews at Pandi camp. Your choice, Galang works, is ruled out. Pandi camp ranks first. "
+  expect headline(Plan(drill)) == "Stage crews at Pandi camp"
+  expect reason_of(drill)
+    == "Your choice, Galang works, is ruled out. Pandi camp ranks first. "
       + "{stays_below} Crews reach the 3 hardest-hit lines by Wed 21:00."
-  expect verdict(Drill { ..harmless_drill(), choice: :pandi_camp }).ends_with(
+  expect reason_of(Drill { ..harmless_drill(), choice: :pandi_camp }).ends_with(
     "ranks first. {stays_below} No line is damaged, so this is simply the calmest depot."
   )
 }
 
 test "a choice doesn't stage crews when no site is safe" {
-  expect verdict(Drill { ..no_safe_site_drill(), choice: :emba_wharf })
-    == "No staging site is safe. Your choice, Emba wharf, is ruled out. "
+  drill = Drill { ..no_safe_site_drill(), choice: :emba_wharf }
+  expect headline(Plan(drill)) == "No staging site is safe"
+  expect reason_of(drill)
+    == "Your choice, Emba wharf, is ruled out. "
       + "Every depot gets 40 km/h or more on at least one tested track. Hold crews off the islands."
 }

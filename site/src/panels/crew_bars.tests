@@ -2,15 +2,9 @@ import test_tabs { BrowserTab, css }
 import ../rules/plan { Drill }
 import ../rules/samples { drill_of, harmless_drill, lingering_drill, no_safe_site_drill }
 import ../rules/survey { Limits }
-import ../steps { is_inside, open_drill }
+import ../steps { is_inside, open_repairs }
 
 with test_tabs
-
-fn open_repairs(drill: Drill) -> BrowserTab {
-  tab = open_drill(drill)
-  tab.click("Repairs")
-  tab
-}
 
 fn orders(tab: BrowserTab, crew: Int) -> List<Text> {
   tab.click(css(".crew[data-crew='{crew}'] summary"))

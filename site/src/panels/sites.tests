@@ -117,7 +117,7 @@ test "each hardest-hit line is given its own peak and poles" {
   ]
 }
 
-test "choosing the recommended site goes back to following the recommendation" {
+test "once the staging site is opened again, the list opens wherever the next storm stages crews" {
   tab = open_westward(650)
   tab.click("Emba wharf")
   tab.click("Galang works")
@@ -145,7 +145,7 @@ test "a crew waits for a worst wind that comes long after one that's nearly as b
     == ["To Osha", "Wed 15:00", "To Nuvo", "Wed 20:00", "To Iloa", "Thu 01:00"]
 }
 
-test "no crew waits any longer on Straight across" {
+test "on Straight across, no crew waits past the hour of its line's highest figure" {
   tab = open_tab("/")
   expect tab.texts(css(".verdict h2")) == ["Stage crews at Pandi camp"]
   expect tab.texts(css(".trip summary span"))
