@@ -1,6 +1,8 @@
 import test_tabs { css, open_tab }
 import ./rules/islands { Depot }
-import ./rules/samples { drill_of, lingering_drill, no_safe_site_drill, uncertain_drill }
+import ./rules/samples {
+  drill_of, harmless_drill, lingering_drill, no_safe_site_drill, uncertain_drill,
+}
 import ./steps { download_briefing, open_drill, open_westward }
 
 // Its closing times were checked apart from the page, from exact distances to each line and route.
@@ -89,6 +91,26 @@ test "when no depot is safe, the briefing names no site and no journey" {
     == "|Crews' orders|"
       + [1, 2, 3, 4, 5, 6].map(crew => "  Crew {crew}: Stands by|").join("")
       + "|Closing times, on any tested track"
+}
+
+test "when nothing is damaged, the briefing has no times for its sites and no journeys" {
+  drill = harmless_drill()
+  text = briefing(drill, Plan(drill))
+  expect text.lines()[2].starts_with("Stage crews at Aluna yard. ")
+  expect text.contains("""
+    Safe sites, with average arrival
+      Aluna yard
+      Corvo airfield
+      Emba wharf
+      Galang works
+      Jari quarry
+      Quilo school
+
+    Repairs
+      No repairs are needed.
+
+    """)
+  expect text.lines().count(line => line.ends_with(": Stands by")) == 6
 }
 
 test "the briefing says which storm it's for, and has the repairs that the tab shows"

@@ -4,7 +4,7 @@ import ./rules/plan { Drill }
 import ./rules/samples { drill_of, harmless_drill }
 import ./steps {
   assumes_calm, districts, download_briefing, drag_on_chart, is_inside, open_drill, open_save_with,
-  pull, repairs_headline, saved_drill, stays_below, verdict,
+  pull, repairs_headline, saved_drill, stays_below, touch_slide, verdict,
 }
 
 with test_tabs
@@ -218,6 +218,17 @@ test "a press in the middle of a drag chooses nothing, and doesn't lose the drag
   tab.press_in("Stage here", "enter")
   tab.pointer_up()
   expect saved_drill(tab).choice is none and saved_drill(tab).track.waypoints[4].x == 650
+}
+
+test "dropping a choice doesn't lose the number of a slider that's still held" {
+  tab = staged_at("Emba wharf")
+  tab.click("Repairs")
+  touch_slide(tab, "Crews", 1.0)
+  tab.press_in(follow, "enter")
+  tab.finger_up()
+  expect saved_drill(tab) == Drill { ..drill_of(:crossing), crew_count: 12 }
+  tab.click("Undo")
+  expect saved_drill(tab) == Drill { ..drill_of(:crossing), crew_count: 12, choice: :emba_wharf }
 }
 
 test "a saved choice is read by its depot's name, and a drill with any other name is refused" {

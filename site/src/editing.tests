@@ -78,6 +78,15 @@ test "the arrow keys move a waypoint, and a click alone leaves nothing to undo" 
   expect positions(tab)[0] == (1030, 390)
 }
 
+test "a click on a waypoint stops the play, and shows its hour and reach on the forecast track" {
+  tab = open_tab("/")
+  for target in ["Far left", "Play", "Waypoint D"] { tab.click(target) }
+  expect tab.is_visible("Play") and tab.texts(css(".clock")) == ["Wed 12:00"]
+  expect tab.attribute("Forecast", "aria-pressed") == "true"
+  expect tab.texts(css(".radius .caption")) == ["165 km", "130 km", "100 km", "135 km"]
+  expect tab.is_disabled("Undo")
+}
+
 test "a drill outlasts a reload, and another tab's change can't be undone from this one" {
   tab = open_westward(400)
   tab.press_in("Waypoint A", "up")

@@ -4,11 +4,13 @@ import ./rules/clock { forecast_hours }
 import ./rules/islands { Depot, District }
 import ./rules/plan { CrewCount, Drill, Plan }
 import ./rules/repairs { Repairs }
-import ./rules/samples { bent_drill }
+import ./rules/samples { bent_drill, drill_of }
 import ./rules/scenarios { Scenario }
 import ./rules/survey { Limits }
 import ./rules/track { Strength, Track, Waypoint }
-import ./steps { download_briefing, open_drill }
+import ./steps {
+  download_briefing, open_drill, open_repairs, pull, repairs_headline, saved_drill, verdict,
+}
 import ./wording { reason_of }
 
 const too_late =
@@ -16,6 +18,9 @@ const too_late =
 
 const cut_off =
   "The way there doesn't reopen in time for a crew to arrive before the forecast ends."
+
+const denial =
+  "No site can reach a hardest-hit line before the forecast ends, so this is simply the calmest."
 
 // Opens a site's trip to a line that it can't reach, and gives the reason that's shown.
 fn trip_reason(tab: BrowserTab, site: Str, line: Str) -> Text {
@@ -51,8 +56,6 @@ test "when no place closes, no site blames a closure" with test_tabs {
 
 test "the verdict doesn't deny the repairs of lines that aren't the hardest hit" with test_tabs {
   tab = open_drill(bent_drill(:recurving, 4, 700, 150))
-  denial =
-    "No site can reach a hardest-hit line before the forecast ends, so this is simply the calmest."
   expect tab.texts(css(".verdict h2")) == ["Stage crews at Quilo school"]
   expect tab.has_text(css(".verdict p"), denial)
   briefing = download_briefing(tab)
@@ -106,12 +109,19 @@ test "wherever crews stage, no line that the verdict denies is reached by the re
   expect_no_repair_denied(Drill { ..ending.drill(), crew_count })
 }
 
-test "the verdict names a hardest-hit line that a crew only reaches from another repair" {
+const roundabout = "One reaches Corvo from another repair by Thu 21:00."
+
+// No site reaches a hardest-hit line, but with five crews or more, one that's already out does.
+fn roundabout_drill() -> Drill {
   var drill = bent_drill(:recurving, 4, 450, 150)
   drill.track.set_strength(4, 280)
+  drill
+}
+
+test "the verdict names a hardest-hit line that a crew only reaches from another repair" {
+  var drill = roundabout_drill()
   expect_no_repair_denied(drill)
 
-  roundabout = "One reaches Corvo from another repair by Thu 21:00."
   expect reason_of(drill).contains(
     "No crew can go straight from a site to a hardest-hit line before the forecast ends, so this is "
       + "simply the calmest. {roundabout}"
@@ -120,4 +130,39 @@ test "the verdict names a hardest-hit line that a crew only reaches from another
   expect reason_of(drill).contains(
     "From here, crews can't go straight to a hardest-hit line before the forecast ends. {roundabout}"
   )
+}
+
+test "the verdict names that line in mid-drag too, while the repairs are hidden" with test_tabs {
+  var drill = drill_of(:recurving)
+  drill.track.set_strength(4, 280)
+  tab = open_repairs(drill)
+  tab.resize(1280, 720)
+  pull(tab, (1150, 90), (450, 150))
+  while_held = verdict(tab)
+  expect while_held.starts_with("Stage crews at Quilo school. ") and while_held.contains(roundabout)
+  expect tab.is_visible("The repairs are planned again when you let go.")
+
+  tab.pointer_up()
+  expect saved_drill(tab) == roundabout_drill() and verdict(tab) == while_held
+  expect repairs_headline(tab) == "With 6 crews, 171 crew-hours are left at Fri 00:00."
+  tab.click("Staging")
+  sites: List<Text> = [
+    "Quilo school Not in time",
+    "Mirra mill Not in time",
+    "Jari quarry No way through",
+    "Pandi camp Not in time",
+  ]
+
+  expect tab.texts(css(".site b, .average")).chunks(2).map(parts => parts.join(" ")) == sites
+  expect download_briefing(tab).contains("average arrival\n  {sites.join("\n  ")}\n\n")
+}
+
+test "the verdict only names that line while there are enough crews to reach it" with test_tabs {
+  tab = open_repairs(roundabout_drill())
+  tab.type("Crews", "4")
+  expect verdict(tab).contains(denial) and not verdict(tab).contains("another repair")
+  expect repairs_headline(tab) == "With 4 crews, 174 crew-hours are left at Fri 00:00."
+  tab.type("Crews", "5")
+  expect verdict(tab).contains(roundabout)
+  expect repairs_headline(tab) == "With 5 crews, 171 crew-hours are left at Fri 00:00."
 }

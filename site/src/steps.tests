@@ -69,6 +69,21 @@ pub fn drag_on_chart(tab: BrowserTab, from: (Int, Int), to: (Int, Int)) {
   tab.pointer_up()
 }
 
+// How far along its length a slider's thumb is.
+pub fn share_of(tab: BrowserTab, label: Str) -> F64 {
+  low = tab.attribute(label, "min")?.to_float() else panic("a slider has a min")
+  high = tab.attribute(label, "max")?.to_float() else panic("a slider has a max")
+  amount = tab.value(label).to_float() else panic("a slider has a number")
+  (amount - low) / (high - low)
+}
+
+// Slides a thumb by touch to this share of its length, and keeps the finger down.
+pub fn touch_slide(tab: BrowserTab, label: Str, share: F64) {
+  box = tab.bounding_box(label)
+  tab.finger_down(label, 8.0 + (box.width - 16.0) * share_of(tab, label), box.height / 2.0)
+  tab.finger_move(label, 8.0 + (box.width - 16.0) * share, box.height / 2.0)
+}
+
 pub fn is_inside(inner: BoundingBox, outer: BoundingBox) -> Bool {
   outer.x <= inner.x
     and inner.x + inner.width <= outer.x + outer.width

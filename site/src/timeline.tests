@@ -1,5 +1,6 @@
 import test_tabs { css, open_tab }
 import ./rules/plan { Drill }
+import ./rules/samples { drill_of }
 import ./rules/track { Track, strongest, weakest }
 import ./steps { drag_on_chart, is_inside, open_drill, open_westward, saved_drill }
 
@@ -19,6 +20,20 @@ test "a timing handle moves a waypoint earlier and makes it weaker" {
   expect (moved.hour, moved.strength, moved.x, moved.y) == (24, 120, 600, 420)
   expect tab.texts(css(".timing small")) == ["220 km/h", "120 km/h", "220 km/h"]
   expect tab.texts(css(".clock")) == ["Tue 00:00"]
+}
+
+test "a press that's just beside a timing handle grabs it, and moves no other" {
+  tab = open_tab("/")
+  tab.resize(1280, 720)
+  (plot, knob) = (tab.bounding_box(css("#timeline")), tab.bounding_box("Timing and strength of B"))
+  (x, y) = (knob.x + knob.width + 5.0 - plot.x, knob.y + knob.height / 2.0 - plot.y)
+  tab.point_at(css("#timeline"), x, y)
+  tab.pointer_down()
+  tab.point_at(css("#timeline"), x + plot.width / 16.0, y)
+  tab.pointer_up()
+  var expected = drill_of(:crossing)
+  expected.track.set_hour(1, 24)
+  expect saved_drill(tab) == expected
 }
 
 test "the keys change the first waypoint's strength, but not its hour" {

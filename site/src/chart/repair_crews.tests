@@ -33,6 +33,16 @@ test "while the Repairs tab is open, the chart has each crew where its orders pu
   expect tab.count(css(".party")) == 0 and tab.count(css(".truck")) == 3
 }
 
+test "both tabs draw the crew for Lomi at the same point, in town or on the ferry" {
+  (minute, position, party) =
+    each((36 * 60, "818 705", "2,4,5"), (45 * 60 + 30, "904 602", "2,3,4,5,6"))
+  tab = open_tab("/")
+  tab.type("Time", "{minute}")
+  expect tab.attribute(css(".truck.crew-1"), "transform") == "translate({position})"
+  tab.click("Repairs")
+  expect crews_at(tab, position) == [party] and tab.count(css(".party")) == 1
+}
+
 test "Play moves the crews until the forecast ends" {
   (kessa, jari) = ("352 392", "330 295")
   tab = open_tab("/")

@@ -5,6 +5,7 @@ import ../rules/scenarios { Scenario }
 import ../rules/survey { Limits }
 import ../steps {
   assumes_calm, districts, open_repairs, open_save_with, pull, repairs_headline, saved_drill,
+  touch_slide,
 }
 
 with test_tabs
@@ -58,6 +59,23 @@ test "the number of crews is undone, saved, and kept for another storm" {
   tab.type("Storm", "Turning north")
   expect tab.value("Crews") == "3"
   expect saved_drill(tab) == Drill { ..drill_of(:recurving), crew_count: 3 }
+}
+
+test "the repairs follow the Crews slider while it's held, and it's one step to undo or redo" {
+  tab = open_tab("/")
+  tab.click("Repairs")
+  touch_slide(tab, "Crews", 1.0)
+  expect repairs_headline(tab) == "With 12 crews, all power is back by Thu 20:00."
+  expect tab.is_disabled("Undo")
+  tab.finger_up()
+  tab.click("Undo")
+  expect repairs_headline(tab) == "With 6 crews, all power is back by Fri 05:00. {assumes_calm}"
+  tab.click("Redo")
+  expect tab.value("Crews") == "12"
+  tab.click("Undo")
+  expect not tab.is_disabled("Redo")
+  tab.type("Crews", "3")
+  expect tab.is_disabled("Redo")
 }
 
 test "a district that's unfinished comes last, with what's left and no time" {

@@ -3,7 +3,9 @@ import ../rules/plan { Drill }
 import ../rules/samples { westward }
 import ../rules/survey { Limits }
 import ../rules/track { Track, Waypoint }
-import ../steps { open_drill, open_westward, pull, saved_drill }
+import ../steps {
+  drag_on_chart, open_drill, open_westward, pull, saved_drill, share_of, touch_slide,
+}
 
 with test_tabs
 
@@ -61,6 +63,26 @@ test "waypoints can be added until there's no room" {
   expect saved_drill(tab).track.waypoints.map(waypoint => Int(waypoint.hour))
     == [0, 48, 72, 84, 90, 93, 96]
   expect tab.is_disabled("Add next")
+}
+
+test "a track that has nine waypoints offers no more, until one is removed" {
+  tab = open_tab("/")
+  tab.click("Storm and limits")
+  for letter in ["D", "C", "B", "A"] {
+    tab.click("Choose {letter}")
+    tab.click("Add next")
+  }
+
+  hours: List<Text> = [
+    "Mon 00:00", "Mon 09:00", "Mon 18:00", "Tue 04:00", "Tue 14:00", "Wed 01:00", "Wed 12:00",
+    "Thu 06:00", "Fri 00:00",
+  ]
+
+  expect tab.texts(css(".waypoint .caption")) == hours
+  expect tab.count(css(".bend:not(.no-room)")) == 0 and tab.is_disabled("Add next")
+  tab.click("Remove")
+  expect tab.texts(css(".waypoint .caption")) == hours.filter(hour => hour != "Mon 09:00")
+  expect tab.count(css(".bend:not(.no-room)")) == 7
 }
 
 test "Delete removes a waypoint, but not an end, or one that's being dragged" {
@@ -161,20 +183,6 @@ test "wherever any slider is let go, what the page then shows has been saved" {
   }
 }
 
-fn share_of(tab: BrowserTab, label: Str) -> F64 {
-  low = tab.attribute(label, "min")?.to_float() else panic("a slider has a min")
-  high = tab.attribute(label, "max")?.to_float() else panic("a slider has a max")
-  amount = tab.value(label).to_float() else panic("a slider has a number")
-  (amount - low) / (high - low)
-}
-
-// Slides a thumb by touch to this share of its length, and keeps the finger down.
-fn touch_slide(tab: BrowserTab, label: Str, share: F64) {
-  box = tab.bounding_box(label)
-  tab.finger_down(label, 8.0 + (box.width - 16.0) * share_of(tab, label), box.height / 2.0)
-  tab.finger_move(label, 8.0 + (box.width - 16.0) * share, box.height / 2.0)
-}
-
 test "a slider whose touch is interrupted goes back, and one that's let go is saved" {
   tab = open_tab("/")
   tab.click("Storm and limits")
@@ -196,6 +204,25 @@ test "a slider whose touch is interrupted goes back, and one that's let go is sa
   expect saved_drill(tab).limits.crews == 100
   tab.click("Undo")
   expect tab.value("Crews and depots") == "60" and tab.is_disabled("Undo")
+}
+
+test "a slider that's still held is its own step to undo, before a grab or a button's change" {
+  tab = open_settings(400)
+  tab.resize(1280, 1000)
+  tab.click("Choose A")
+  touch_slide(tab, "Strength", 1.0)
+  if each(false, true) {
+    drag_on_chart(tab, (600, 400), (600, 400))
+  } else {
+    tab.press_in("Add next", "enter")
+  }
+
+  tab.finger_up()
+  expect saved_drill(tab).track.waypoints.map(waypoint => Int(waypoint.strength)) == [280, 250, 220]
+  tab.click("Undo")
+  expect saved_drill(tab).track.waypoints.map(waypoint => Int(waypoint.strength)) == [280, 220]
+  tab.click("Undo")
+  expect saved_drill(tab).track == westward(400)
 }
 
 // Keys can take a slider away while it's held, and choosing A disables the one for the hour.
