@@ -15,7 +15,7 @@ text { fill: var(--muted-foreground); font-size: 15px; }
 path { fill: none; }
 .closed { fill: #fb718522; }
 .day { stroke: var(--border); }
-.worst { stroke: var(--closing); stroke-width: 2; }
+.any-track { stroke: var(--closing); stroke-width: 2; }
 .wind { stroke: #ffffff50; stroke-width: 1.3; }
 .wind.shown { stroke: var(--primary); stroke-width: 3; }
 .limit { stroke: var(--closed); stroke-width: 1.5; stroke-dasharray: 6 5; }

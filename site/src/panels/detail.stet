@@ -1,4 +1,4 @@
-// One place's wind over time, on each of the five tracks, and at its worst on any track.
+// One place's wind over time, on each of the five tracks, and the most on any track.
 import icons { Icon }
 import ../chart/paths
 import ../inspection
@@ -50,7 +50,7 @@ const height = 150.0
 view WindPlot(exposure: Exposure) {
   live km_h_tall = F64(max(exposure.peak(), exposure.limit)) * 1.15
   live curves = exposure.by_track.map(winds => curve(winds, @km_h_tall))
-  live worst = curve(exposure.worst, @km_h_tall)
+  live any_track = curve(exposure.figures, @km_h_tall)
   live limit_y = down(exposure.limit, @km_h_tall)
 
   <svg viewBox="0 0 {step_count} {height + 24.0}" role="img" aria-label="Wind on each tested track">
@@ -66,7 +66,7 @@ view WindPlot(exposure: Exposure) {
       <path class="day" d="M{hour * steps_per_hour} 0V{height + 20.0}"/>
       <text x={hour * steps_per_hour + 6} y={height + 19.0}>{day_name(hour)}</text>
     }
-    <path class="worst" d={@worst}/>
+    <path class="any-track" d={@any_track}/>
     for shift in Shift.all {
       <path class="wind" class.shown={shift == playback.shift} d={@curves[Int(shift)]}/>
     }

@@ -59,5 +59,5 @@ test "a place that's closed between the tracks has a plot that shows the wind th
   // Only the curve for any track rises above the limit, and it goes up to the peak.
   limit = tab.bounding_box(css(".detail .limit"))
   expect tab.bounding_boxes(css(".detail .wind")).all(curve => curve.y > limit.y)
-  expect tab.attribute(css(".detail .worst"), "d")?.contains(" 19.6L") == true
+  expect tab.attribute(css(".detail .any-track"), "d")?.contains(" 19.6L") == true
 }

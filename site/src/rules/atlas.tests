@@ -10,7 +10,7 @@ test "whatever was asked before, a journey is the one that a search of its own f
   for from in [Place.depot(:pandi_camp), :district(:pandi), :district(:faro)] {
     for free in [0, 20, 21, 160, 20] {
       for to in District.all {
-        ready = max(free, survey.at(:district(to)).peak_over())
+        ready = max(free, survey.peak_over(to))
         expect atlas.journey(from, free, to)
           == fastest(links, survey, from, ready, 168, :district(to))
       }

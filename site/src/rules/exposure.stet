@@ -1,4 +1,5 @@
-// What one place goes through on all of the tested tracks together.
+// What one place goes through on all of the tested tracks together. Each wind here is a figure: the
+// most that the wind could be in one step, which the wind itself may stay well below.
 import ./clock { Hour, Minute, WeekHour, forecast_hours, step_count, steps_per_hour }
 import ./closure { Closure, Winds, closure_of, covers, is_tight }
 import ./course { Shift }
@@ -8,20 +9,19 @@ pub type Exposure {
   // In each step, a track that lies between those brings no more than they do, or than this.
   pub readonly between: Winds,
   pub readonly limit: Int,
-  // In each step, the strongest wind that any track brings.
-  pub readonly worst: Winds,
+  // In each step, the highest figure on any track or between them.
+  pub readonly figures: Winds,
   pub readonly closure: Closure?,
-  // Those figures err high, and unevenly, so the wind itself may be at its worst until this hour.
-  pub readonly may_peak_until: Hour = 0,
 }
-  claim is_worst_of(@worst, @by_track, @between)
-  claim covers(@closure, @worst, @limit) and is_tight(@closure, @worst, @limit)
+  claim is_highest_of(@figures, @by_track, @between)
+  claim covers(@closure, @figures, @limit) and is_tight(@closure, @figures, @limit)
 
-spec fn is_worst_of(worst: [Int], by_track: [Winds], between: [Int]) -> Bool {
+spec fn is_highest_of(figures: [Int], by_track: [Winds], between: [Int]) -> Bool {
   every step in 0..step_count {
-    (every winds in by_track { winds[step] <= worst[step] })
-      and between[step] <= worst[step]
-      and (between[step] == worst[step] or (any winds in by_track { winds[step] == worst[step] }))
+    (every winds in by_track { winds[step] <= figures[step] })
+      and between[step] <= figures[step]
+      and (between[step] == figures[step]
+        or (any winds in by_track { winds[step] == figures[step] }))
   }
 }
 
@@ -29,13 +29,9 @@ pub fn Exposure.new(take by_track: List<Winds>, take between: Winds, limit: Int)
   require by_track.size > 0
   claim result.by_track == by_track and result.between == between and result.limit == limit
 
-  worst = List.filled_by(step_count, step => max(strongest(by_track, step), between[step]))
-  closure = closure_of(worst, limit)
-  Exposure { by_track, between, limit, worst, closure }
-}
-
-pub fn Exposure.peaking_until(take self, hour: Hour) -> Exposure {
-  Exposure { ..self, may_peak_until: hour }
+  figures = List.filled_by(step_count, step => max(strongest(by_track, step), between[step]))
+  closure = closure_of(figures, limit)
+  Exposure { by_track, between, limit, figures, closure }
 }
 
 fn strongest(by_track: [Winds], step: Int) -> Int {
@@ -83,25 +79,11 @@ pub fn Exposure.is_closed_at(self, minute: Minute) -> Bool {
   closed.closes * 60 <= minute and (minute < closed.reopens * 60 or closed.is_open_ended())
 }
 
+// The highest figure of the whole forecast.
 pub fn Exposure.peak(self) -> Int {
-  claim @worst.has(result) and @worst.all(wind => wind <= result)
+  claim @figures.has(result) and @figures.all(wind => wind <= result)
 
-  @worst.max() else panic("a forecast has steps")
-}
-
-// The first whole hour by which the worst wind is over, both by the figures and in fact.
-pub fn Exposure.peak_over(self) -> Hour {
-  claim every step, wind in @worst {
-    if wind == @peak() { step / steps_per_hour < result }
-  }
-
-  claim result >= @may_peak_until
-  claim result == @may_peak_until
-    or (any step, wind in @worst { wind == @peak() and step / steps_per_hour == result - 1 })
-
-  peak = @peak()
-  last = @worst.find_last_where(wind => wind == peak) else panic("the peak is in some step")
-  max((last + 1).ceil_div(steps_per_hour), @may_peak_until)
+  @figures.max() else panic("a forecast has steps")
 }
 
 // What the closure would be if the storm were sure to take one track.

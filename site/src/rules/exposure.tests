@@ -4,21 +4,16 @@ test "a place closes for the earliest track, and reopens after the latest" {
   exposure = exposure_to([blow(70, 630, 900), blow(40, 0, 3000), blow(95, 800, 1210)])
   expect exposure.closure == Closure { closes: 10, reopens: 21 }
   expect exposure.clear_from() == 21 and not exposure.stays_open()
-  expect exposure.peak() == 95 and exposure.peak_over() == 21
+  expect exposure.peak() == 95
   expect exposure.closing_track_count() == 2
   expect [599, 600, 1259, 1260].map(at => exposure.is_closed_at(at)) == [false, true, true, false]
 }
 
-test "a track between the others counts toward the closure, the peak and the hour when it's over" {
+test "a track between the others counts toward the closure and the peak" {
   exposure = Exposure([blow(70, 630, 900), blow(95, 800, 1000)], blow(120, 500, 1270), 60)
   expect exposure.closure == Closure { closes: 8, reopens: 22 }
-  expect exposure.peak() == 120 and exposure.peak_over() == 22
+  expect exposure.peak() == 120
   expect exposure.closing_track_count() == 2
-}
-
-test "the worst wind is over by the later of the figures' hour and the wind's own" {
-  exposure = exposure_to([blow(95, 800, 1210)])
-  expect [5, 30].map(hour => exposure.peaking_until(hour).peak_over()) == [21, 30]
 }
 
 test "a place that's windy as the forecast ends is still closed in its last minute" {

@@ -1,21 +1,56 @@
-// How late a district's lines can still get their worst wind.
+// The hour by which a district's worst wind has passed, so that crews may set out for it. Nobody
+// knows what's down until then.
 //
 // A step's figure is the most that its wind could be, and overstates some steps more than others.
-// So the worst wind may not come with the highest figure. This looks closer at each step that could
-// have it, by halving the step's minutes, its tracks and the lines until the wind there is known.
+// So the worst wind may not come with the highest figure, and crews wait for both to be over.
 import ./clock { Hour, step_count, steps_per_hour }
 import ./closure { Winds }
 import ./course { Course }
+import ./exposure { Exposure }
 import ./geometry { Point }
 import ./islands { District }
 import ./wind { Storm, profile }
 
+// The exposure is the district's, on every track from `left` to `right`.
+pub fn find_peak_over(district: District, exposure: Exposure, left: Course, right: Course) -> Hour {
+  spec by_wind = worst_wind_over(district, exposure.figures, left, right)
+  claim is_past_highest_figure(result, exposure)
+  claim if exposure.peak() > district.poles.rating { result >= by_wind }
+  claim result == highest_figure_over(exposure) or result == by_wind
+
+  by_figures = highest_figure_over(exposure)
+
+  // No crew sets out for poles that can't be damaged, so the slow search is left out for those.
+  if exposure.peak() <= district.poles.rating { return by_figures }
+  max(by_figures, worst_wind_over(district, exposure.figures, left, right))
+}
+
+pub spec fn is_past_highest_figure(hour: Int, exposure: Exposure) -> Bool {
+  every step, figure in exposure.figures {
+    if figure == exposure.peak() { step / steps_per_hour < hour }
+  }
+}
+
+// The end of the last hour that has the highest figure.
+fn highest_figure_over(exposure: Exposure) -> Hour {
+  claim is_past_highest_figure(result, exposure)
+  claim any step, figure in exposure.figures {
+    figure == exposure.peak() and step / steps_per_hour == result - 1
+  }
+
+  highest = exposure.peak()
+  last = exposure.figures.find_last_where(figure => figure == highest)
+    else panic("the highest figure is in some step")
+  last / steps_per_hour + 1
+}
+
 // A wind that's this close to a whole km/h may be taken as either side of it, whichever is later.
 const tolerance = 0.05
 
-// From this hour on, every track between the two brings less than the worst wind, in whole km/h.
-// `figures` has the most that any of them could bring in each step.
-pub fn real_peak_over(district: District, left: Course, right: Course, figures: Winds) -> Hour {
+// From this hour on, every track brings less than the worst wind, in whole km/h. Each step whose
+// figure could hide that wind is halved, by its minutes, its tracks and the lines, until it's
+// known.
+fn worst_wind_over(district: District, figures: Winds, left: Course, right: Course) -> Hour {
   ends = district.line_ends()
   var worst = 0, found_in = 0
   for step in List.filled_by(step_count, i => i).sorted_by(step => -figures[step]) {

@@ -1,8 +1,9 @@
 import ./plan { Drill, Plan }
+import ./samples { blow, exposure_to }
 import ./track { Strength, Track, Waypoint }
 
-// When the worst wind is over at Lomi, if a storm stands over it with these strengths.
-fn over_at_lomi(strengths: [(Hour, Strength)]) -> Hour {
+// A storm that stands over Lomi, and has these strengths at these hours.
+fn standing_over_lomi(strengths: [(Hour, Strength)]) -> Plan {
   track = Track(strengths.map(((hour, strength)) => Waypoint {
     hour,
     x: 925,
@@ -11,9 +12,30 @@ fn over_at_lomi(strengths: [(Hour, Strength)]) -> Hour {
     radii: [100; 4],
   }))
 
-  plan = Plan(Drill { track, error: 0 })
-  figures = plan.survey.at(:district(:lomi)).worst
-  real_peak_over(:lomi, plan.course(:far_left), plan.course(:far_right), figures)
+  Plan(Drill { track, error: 0 })
+}
+
+fn over_at_lomi(strengths: [(Hour, Strength)]) -> Hour {
+  plan = standing_over_lomi(strengths)
+  figures = plan.survey.at(:district(:lomi)).figures
+  worst_wind_over(:lomi, figures, plan.course(:far_left), plan.course(:far_right))
+}
+
+test "the highest figure can be on any of the five tracks, or between them" {
+  on_one = exposure_to([blow(70, 630, 900), blow(40, 0, 3000), blow(95, 800, 1210)])
+  between = Exposure([blow(70, 630, 900), blow(95, 800, 1000)], blow(120, 500, 1270), 60)
+  expect highest_figure_over(on_one) == 21 and highest_figure_over(between) == 22
+}
+
+test "the worst wind is over by the later of the figures' hour and the wind's own" {
+  // These figures are never below the wind, and are at their highest until hour 21.
+  exposure = exposure_to([blow(200, 0, 96 * 60), blow(250, 800, 1210)])
+  hours = [4, 29].map(worst_at => {
+    course = standing_over_lomi([(0, 100), (worst_at, 200), (96, 100)]).course(:forecast)
+    find_peak_over(:lomi, exposure, course, course)
+  })
+
+  expect hours == [21, 30]
 }
 
 test "a wind that stays at its worst hasn't passed" {
@@ -37,5 +59,5 @@ test "fractions of a km/h don't count" {
     radii: [100; 4],
   }))
 
-  expect Plan(Drill { track, error: 0 }).survey.at(:district(:aluna)).peak_over() == 96
+  expect Plan(Drill { track, error: 0 }).survey.peak_over(:aluna) == 96
 }

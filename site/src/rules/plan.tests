@@ -180,7 +180,7 @@ fn expect_allowed_for(drill: Drill, plan: Plan, place: Place, nudge: u8, first_m
       for point in points { wind = max(wind, storm.wind_at(point)) }
     }
 
-    expect wind < F64(exposure.worst[minute / 10] + 1) + 1e-9
+    expect wind < F64(exposure.figures[minute / 10] + 1) + 1e-9
     if wind >= F64(drill.limits.at(place)) + 1e-9 {
       expect exposure.is_closed_at(minute) and not is_ranked
     }

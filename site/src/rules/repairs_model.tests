@@ -47,7 +47,7 @@ pub fn Model.new(survey: Survey, depot: Depot) -> Model {
     depot,
     end: if reopens.any((_, hour) => hour == 96) { 96 } else { 168 },
     work,
-    peak_over: District.all.map(district => Int(survey.at(:district(district)).peak_over())),
+    peak_over: District.all.map(district => Int(survey.peak_over(district))),
     reopens,
   }
 }

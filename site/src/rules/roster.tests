@@ -2,14 +2,14 @@ import ./atlas { plan_end }
 import ./damage { hardest_hit }
 import ./islands { Depot, Place, places }
 import ./repairs_model { Model, stints_of }
-import ./samples { blow, exposure_to, orders_text }
+import ./samples { blow, exposure_to, orders_text, survey_of }
 import ./staging { rank_sites }
 import ./survey { Survey }
 
 // Each of these districts has a blow in the first hour that leaves it this many crew-hours of work,
 // and each of these places is closed from then until the hour that's given.
 fn after_storm(work: [(District, Int)], closures: [(Place, Int)] = []) -> Survey {
-  Survey.of(place => {
+  survey_of(place => {
     until = closures.first_where(((closed, _)) => closed == place)?.1 else 0
     var winds = blow(70, 0, until * 60)
     for (district, hours) in work {
@@ -83,7 +83,7 @@ test "the stints are those of a plain model, whatever blows each place gets" (
   ends_in_storm: Bool,
 ) {
   set_time_limit(120s)
-  survey = Survey.of(place => {
+  survey = survey_of(place => {
     Blow { begins, lasts, strength } = blows[places.find(place) else panic("it's a place")]
     wind = if place == :depot(depot) { 10 } else { [50, 70, 110, 140, 170][strength] }
     until = min(begins * 18 + lasts * 6, if ends_in_storm { 96 } else { 95 })

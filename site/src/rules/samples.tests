@@ -1,5 +1,5 @@
 // Winds, tracks and surveys for tests to build on.
-import ./clock { step_count, step_minutes }
+import ./clock { step_count, step_minutes, steps_per_hour }
 import ./closure { Winds }
 import ./crew { Crew }
 import ./exposure { Exposure }
@@ -91,9 +91,19 @@ pub fn uncertain_drill() -> Drill {
   Drill { track: westward(650), error: 30, limits: Limits { crews: 70, ferries: 45 } }
 }
 
+// A survey of made-up winds. They blow just as their figures say, so a district's worst wind has
+// passed once its highest figure has.
+pub fn survey_of(exposure_at: fn(Place) -> Exposure) -> Survey {
+  Survey.of(exposure_at, (_, exposure) => {
+    highest = exposure.peak()
+    last = exposure.figures.find_last_where(wind => wind == highest) else panic("it's in a step")
+    last / steps_per_hour + 1
+  })
+}
+
 // A survey in which each of these places has 100 km/h from hour 1 until the hour that's given.
 pub fn closed_until(closures: [(Place, Int)]) -> Survey {
-  Survey.of(place => {
+  survey_of(place => {
     until = closures.first_where(((closed, _)) => closed == place)?.1 else 0
     exposure_to([blow(100, 60, until * 60)])
   })

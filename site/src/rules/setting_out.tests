@@ -34,7 +34,7 @@ fn departures(district: District, plan: Plan, repairs: Repairs) -> List<Int> {
 // The wind in each step, or 0 where it can't be within 2 km/h of the worst. plan.tests checks the
 // figures that rule those steps out.
 fn winds_near_worst(district: District, plan: Plan, grid: Int) -> List<F64> {
-  figures = plan.survey.at(:district(district)).worst
+  figures = plan.survey.at(:district(district)).figures
   var winds = List.filled(step_count, 0.0), most = 0.0
   for step in List.filled_by(step_count, i => i).sorted_by(step => -figures[step]) {
     if F64(figures[step] + 3) < most { break }
@@ -50,12 +50,12 @@ type Timing = early | right | late
 // It's late if its last hour has neither the highest figure nor a wind that's nearly the worst.
 fn timing(district: District, plan: Plan, grid: Int) -> Timing {
   exposure = plan.survey.at(:district(district))
-  end = exposure.peak_over() * steps_per_hour
+  end = plan.survey.peak_over(district) * steps_per_hour
   winds = winds_near_worst(district, plan, grid)
   before = winds[..end].max() else 0.0
   if winds[end..].any(wind => wind >= (before + missed).floor()) { return :early }
   start = end - steps_per_hour
-  if exposure.worst[start..end].has(exposure.peak()) { return :right }
+  if exposure.figures[start..end].has(exposure.peak()) { return :right }
   if winds[start..end].any(wind => wind > before - 1.1 - missed) { :right } else { :late }
 }
 
@@ -64,7 +64,7 @@ fn expect_crews_to_wait(drill: Drill, pick: u8) {
   damaged = District.all.filter(district => work_needed(district, plan.survey) > 0)
   if damaged.is_empty() { return }
   district = damaged[pick % damaged.size]
-  passed = plan.survey.at(:district(district)).peak_over()
+  passed = plan.survey.peak_over(district)
   expect departures(district, plan, Repairs(plan, 6)).all(hour => hour >= passed)
 
   // The coarse grid is quick, but now and then misses a narrow peak.

@@ -1,5 +1,5 @@
 // Ranks the depots as staging sites.
-import ./clock { Hour, forecast_hours }
+import ./clock { forecast_hours }
 import ./damage { Target }
 import ./islands { Depot, Place }
 import ./journey { Journey, fastest, is_fastest, is_safe, links }
@@ -34,11 +34,6 @@ fn Site.standing(self) -> (Int, Int, Int, Int) {
   (-@reached_count(), @arrival_total(), @travel_hours(), @peak)
 }
 
-// Nobody knows what's down until the worst wind has passed, so a crew sets out no sooner.
-pub fn dispatch_hour(target: Target, survey: Survey) -> Hour {
-  survey.at(:district(target.district)).peak_over()
-}
-
 // What keeps a site's crew from a target that it has no journey to.
 pub type Obstacle = closure | distance
 
@@ -47,12 +42,12 @@ pub fn obstacle(depot: Depot, target: Target, survey: Survey) -> Obstacle {
   spec line = Place.district(target.district)
   claim (result == :closure) == (any journey: Journey {
     journey.start == :depot(depot)
-      and journey.ready == survey.at(line).peak_over()
+      and journey.ready == survey.peak_over(target.district)
       and journey.end() == line
       and (every leg in journey.legs { links.has(leg.link) and leg.arrives <= forecast_hours })
   })
 
-  ready = dispatch_hour(target, survey)
+  ready = survey.peak_over(target.district)
   way = fastest(
     links,
     Survey.calm(),
@@ -84,7 +79,7 @@ pub spec fn Site.serves(self, targets: [Target], survey: Survey) -> Bool {
         links,
         survey,
         :depot(@depot),
-        survey.at(line).peak_over(),
+        survey.peak_over(target.district),
         forecast_hours,
         line,
       )
@@ -100,7 +95,7 @@ fn site_at(depot: Depot, targets: [Target], survey: Survey) -> Site {
       links,
       survey,
       :depot(depot),
-      dispatch_hour(target, survey),
+      survey.peak_over(target.district),
       forecast_hours,
       :district(target.district),
     )

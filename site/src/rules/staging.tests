@@ -1,6 +1,6 @@
 import ./damage { hardest_hit }
 import ./islands { Place }
-import ./samples { blow, closed_until, exposure_to }
+import ./samples { blow, closed_until, exposure_to, survey_of }
 
 fn ranking(closures: [(Place, Int)]) -> List<(Depot, Int?)> {
   survey = closed_until(closures)
@@ -42,7 +42,7 @@ test "of the sites that all wait for the same district, the nearest comes first"
   // Faro's worst wind is over by hour 2, but it only reopens at hour 50.
   var winds = blow(70, 60, 50 * 60)
   winds[6] = 200
-  survey = Survey.of(place => exposure_to([
+  survey = survey_of(place => exposure_to([
     if place == :district(:faro) { winds } else { blow(10, 0, 0) },
   ]))
   sites = rank_sites(hardest_hit(survey), survey)

@@ -1,12 +1,13 @@
-// Every place's winds and closure, over all of the tested tracks.
+// Every place's winds and closure over all of the tested tracks, and when each district's worst
+// wind has passed.
 import json { Json }
-import ./clock { forecast_hours, step_count }
+import ./clock { Hour, forecast_hours, step_count }
 import ./closure { Winds }
 import ./cone { Cone }
 import ./course { Course, Shift }
 import ./exposure { Exposure }
 import ./islands { Depot, District, Ferry, Place, places }
-import ./peak { real_peak_over }
+import ./peak { find_peak_over, is_past_highest_figure }
 
 pub const lowest_limit = 40
 pub const highest_limit = 120
@@ -20,11 +21,19 @@ pub fn Limits.at(self, place: Place) -> Limit {
   if place is :ferry(_) { @ferries } else { @crews }
 }
 
-pub type Survey { districts: List<Exposure>, depots: List<Exposure>, ferries: List<Exposure> }
+pub type Survey {
+  districts: List<Exposure>,
+  depots: List<Exposure>,
+  ferries: List<Exposure>,
+  peaks_over: List<Hour>,
+}
   // No place is left out.
   claim @districts.size == District.all.size
     and @depots.size == Depot.all.size
     and @ferries.size == Ferry.all.size
+    and @peaks_over.size == District.all.size
+  // No crew is sent out ahead of its district's highest figure.
+  claim every i, exposure in @districts { is_past_highest_figure(@peaks_over[i], exposure) }
 
 pub fn Survey.new(courses: [Course], cone: Cone, limits: Limits) -> Survey {
   require courses.size == Shift.all.size
@@ -34,29 +43,33 @@ pub fn Survey.new(courses: [Course], cone: Cone, limits: Limits) -> Survey {
       and result.at(place).limit == limits.at(place)
   }
 
-  Survey.of(place => exposure_of(place, courses, cone, limits))
-}
+  claim every district: District {
+    result.peak_over(district) == find_peak_over(
+      district,
+      result.at(:district(district)),
+      courses[Int(Shift.far_left)],
+      courses[Int(Shift.far_right)],
+    )
+  }
 
-// Crews only set out for a district whose poles can be damaged, so only there is the hour of the
-// worst wind looked into.
-fn exposure_of(place: Place, courses: [Course], cone: Cone, limits: Limits) -> Exposure {
-  claim result.by_track == winds_at(place, courses)
-    and result.between == cone.winds_over(place.spots())
-    and result.limit == limits.at(place)
-
-  exposure = Exposure(winds_at(place, courses), cone.winds_over(place.spots()), limits.at(place))
-  :district(district) = place else return exposure
-  if exposure.peak() <= district.poles.rating { return exposure }
   (left, right) = (courses[Int(Shift.far_left)], courses[Int(Shift.far_right)])
-  hour = real_peak_over(district, left, right, exposure.worst)
-  exposure.peaking_until(hour)
+  Survey.of(
+    place => Exposure(winds_at(place, courses), cone.winds_over(place.spots()), limits.at(place)),
+    (district, exposure) => find_peak_over(district, exposure, left, right),
+  )
 }
 
-pub fn Survey.of(exposure_at: fn(Place) -> Exposure) -> Survey {
+pub fn Survey.of(
+  exposure_at: fn(Place) -> Exposure,
+  peak_over_at: fn(District, Exposure) -> Hour,
+) -> Survey {
+  districts = District.all.map(district => exposure_at(:district(district)))
+  peaks_over = District.all.map(district => peak_over_at(district, districts[Int(district)]))
   Survey {
-    districts: District.all.map(district => exposure_at(:district(district))),
+    districts,
     depots: Depot.all.map(depot => exposure_at(:depot(depot))),
     ferries: Ferry.all.map(ferry => exposure_at(:ferry(ferry))),
+    peaks_over,
   }
 }
 
@@ -66,7 +79,7 @@ pub fn Survey.calm() -> Survey {
 
   still = List.filled(step_count, 0)
   exposure = Exposure([still], still, lowest_limit)
-  Survey.of(_ => exposure)
+  Survey.of(_ => exposure, (_, _) => forecast_hours)
 }
 
 pub fn Survey.at(self, place: Place) -> read Exposure {
@@ -76,6 +89,9 @@ pub fn Survey.at(self, place: Place) -> read Exposure {
     :ferry(ferry) => @ferries[Int(ferry)]
   }
 }
+
+// The hour by which the district's worst wind has passed. No crew sets out for it sooner.
+pub fn Survey.peak_over(self, district: District) -> Hour { @peaks_over[Int(district)] }
 
 // Whether any place is still closed when the forecast ends.
 pub fn Survey.ends_in_storm(self) -> Bool {
