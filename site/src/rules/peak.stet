@@ -138,7 +138,7 @@ fn Patch.ceiling(self) -> F64 {
   offset = @middle() - @start.eye.toward(@end.eye, 0.5)
   profile(
     max(@start.strength, @end.strength),
-    @start.reach.joined(@end.reach).fewest_to(offset, arms),
+    @start.reach.joined(@end.reach).tight_distance(offset, arms),
   )
 }
 

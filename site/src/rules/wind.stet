@@ -48,25 +48,6 @@ fn Reach.outward(self, direction: Point) -> Point {
   (@outline(direction) - direction.turned_right() * growth).direction()
 }
 
-// No fewer reaches than this lead to any point that's `offset` from the eye, give or take any share
-// of each arm. It's measured square to the outline, so an arm that runs along that costs little.
-pub fn Reach.fewest_to(self, offset: Point, arms: [Point]) -> F64 {
-  direction = offset.direction()
-  outward = @outward(direction)
-  var front = offset.dot(outward), slack = 0.0
-  for arm in arms {
-    front -= arm.dot(outward).abs()
-    slack += arm.length()
-  }
-
-  gap = offset.length() - slack
-  if gap <= 0.0 { return front / @longest() }
-
-  // Each point's bearing is within slack / gap radians of the offset's.
-  play = @sharpest_bend() * (slack / gap) * (slack / gap) / 2.0
-  front / min(@outline(direction).dot(outward) + play, @longest())
-}
-
 fn Reach.longest(self) -> F64 {
   max(max(@north_east, @south_east), max(@south_west, @north_west))
 }
@@ -146,11 +127,15 @@ pub fn Stride.new(start: Storm, end: Storm) -> Stride {
 // few moments and points would let a small, fast storm slip between them.
 pub fn Stride.ceiling(self, spots: [Spot]) -> F64 {
   var nearest = F64.infinity()
-  for spot in spots { nearest = min(nearest, @fewest_reaches_to(spot)) }
+  for spot in spots { nearest = min(nearest, @rough_distance(spot)) }
   profile(@storm.strength, nearest)
 }
 
-fn Stride.fewest_reaches_to(self, spot: Spot) -> F64 {
+// A ceiling rests on a least distance from the eye, in reaches, and there are two ways to find one.
+//
+// This one is quick enough for every spot in every step, so it gives the figures. It treats all of
+// the slack as if it led straight toward the eye, which overstates the wind by a little.
+fn Stride.rough_distance(self, spot: Spot) -> F64 {
   offset = spot.center - @storm.eye
   distance = offset.length()
   slack = spot.radius + @drift
@@ -161,4 +146,24 @@ fn Stride.fewest_reaches_to(self, spot: Spot) -> F64 {
   // by more than the lopsidedness.
   reach = @storm.reach.toward(offset / distance) + @lopsidedness * slack / gap
   gap / min(reach, @longest)
+}
+
+// This one is for peak.stet, which halves its patches until their wind is known, and so needs less
+// overstatement. It holds for any point that's `offset` from the eye, give or take any share of
+// each arm. It's measured square to the outline, so an arm that runs along that costs little.
+pub fn Reach.tight_distance(self, offset: Point, arms: [Point]) -> F64 {
+  direction = offset.direction()
+  outward = @outward(direction)
+  var front = offset.dot(outward), slack = 0.0
+  for arm in arms {
+    front -= arm.dot(outward).abs()
+    slack += arm.length()
+  }
+
+  gap = offset.length() - slack
+  if gap <= 0.0 { return front / @longest() }
+
+  // Each point's bearing is within slack / gap radians of the offset's.
+  play = @sharpest_bend() * (slack / gap) * (slack / gap) / 2.0
+  front / min(@outline(direction).dot(outward) + play, @longest())
 }

@@ -88,7 +88,7 @@ test "no point within the arms of an offset is fewer reaches away than is allowe
   reach = sample.storm().reach
   middle = point(offset.0, offset.1)
   arms = tips.map(((x, y)) => point(x, y) / F64(1 + shrink % 64))
-  fewest = reach.fewest_to(middle, arms)
+  fewest = reach.tight_distance(middle, arms)
   for i in -10..=10 {
     for j in -10..=10 {
       place = middle + arms[0] * (F64(i) / 10.0) + arms[1] * (F64(j) / 10.0)
