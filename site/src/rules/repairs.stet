@@ -1,5 +1,5 @@
 // The repair plan: how many of the chief's crews it uses, and when each district's power is back.
-import ./atlas { Atlas, is_open_from, plan_end }
+import ./atlas { Atlas, plan_end }
 import ./clock { WeekHour, forecast_hours }
 import ./crew { Crew, Duty, Order }
 import ./damage { work_needed }

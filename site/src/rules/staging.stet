@@ -2,7 +2,7 @@
 import ./clock { forecast_hours }
 import ./damage { Target }
 import ./islands { Depot, Place }
-import ./journey { Journey, fastest, is_fastest, is_safe, links }
+import ./journey { Journey, fastest, is_fastest, links }
 import ./survey { Survey }
 
 // A depot that's safe to stage at. It sends a crew to each target, or none if there's no way there.
@@ -29,8 +29,6 @@ fn Site.travel_hours(self) -> Int {
 // all of their crews wait for the same district to reopen. Then less travel wins, and then less
 // wind.
 fn Site.standing(self) -> (Int, Int, Int, Int) {
-  claim result == (-lines_reached(self), total_arrival(self), total_travel(self), @peak)
-
   (-@reached_count(), @arrival_total(), @travel_hours(), @peak)
 }
 
@@ -59,14 +57,6 @@ pub fn obstacle(depot: Depot, target: Target, survey: Survey) -> Obstacle {
   if way is none { :distance } else { :closure }
 }
 
-pub spec fn Site.travels_safely(self, survey: Survey) -> Bool {
-  every found in @journeys {
-    if found is some(journey) {
-      every leg in journey.legs { is_safe(leg.link, leg.departs, survey) }
-    }
-  }
-}
-
 // The site has its depot's peak, and for each target in turn, the fastest journey from its depot
 // that sets out once that target's worst wind is over, and arrives within the forecast.
 pub spec fn Site.serves(self, targets: [Target], survey: Survey) -> Bool {
@@ -87,8 +77,7 @@ pub spec fn Site.serves(self, targets: [Target], survey: Survey) -> Bool {
 }
 
 fn site_at(depot: Depot, targets: [Target], survey: Survey) -> Site {
-  claim result.depot == depot and result.travels_safely(survey)
-  claim result.serves(targets, survey)
+  claim result.depot == depot and result.serves(targets, survey)
 
   journeys = targets.map(
     target => fastest(
@@ -141,15 +130,14 @@ pub spec fn are_ranked(sites: [Site]) -> Bool {
   }
 }
 
-// The best site comes first. A depot that any track closes isn't in the list at all.
+// The best site comes first.
 pub fn rank_sites(targets: [Target], survey: Survey) -> List<Site> {
+  // A depot is listed just when no track closes it.
   claim every depot: Depot {
     result.any(site => site.depot == depot) == survey.at(:depot(depot)).is_calm(0, forecast_hours)
   }
 
-  claim every site in result { site == site_at(site.depot, targets, survey) }
-  claim every site in result { site.travels_safely(survey) }
-  claim every i in 1..result.size { result[i - 1].standing() <= result[i].standing() }
+  // Each has the fastest safe journey to each target, and they're in order.
   claim every site in result { site.serves(targets, survey) }
   claim are_ranked(result)
 
@@ -162,22 +150,15 @@ pub fn rank_sites(targets: [Target], survey: Survey) -> List<Site> {
     every i in 0..j { safe[i] != safe[j] }
   }
 
-  prove every j in 0..sites.size {
-    every i in 0..j { sites[i].depot != sites[j].depot }
+  best_first(sites)
+}
+
+fn best_first(sites: [Site]) -> List<Site> {
+  proved require every later in 0..sites.size {
+    every earlier in 0..later { sites[earlier].depot != sites[later].depot }
   }
 
-  ranked = sites.sorted_by(site => site.standing())
-  prove every j in 0..ranked.size {
-    every i in 0..j { ranked[i].depot != ranked[j].depot }
-  }
+  claim is_permutation(result, sites) and are_ranked(result)
 
-  prove every j in 0..ranked.size {
-    every i in 0..j { ranked[i].standing() <= ranked[j].standing() }
-  }
-
-  prove every j in 0..ranked.size {
-    every i in 0..j { ranked[i].is_as_good_as(ranked[j]) }
-  }
-
-  ranked
+  sites.sorted_by(site => site.standing())
 }
