@@ -181,8 +181,6 @@ spec fn agrees(drill: Drill, place: Place, exposure: Exposure) -> Bool {
 proof fn exposure_agrees(drill: Drill, place: Place, exposure: Exposure) {
   require drill.gives(place, exposure)
   claim agrees(drill, place, exposure)
-
-  prove every i, winds in exposure.by_track { winds == drill.winds(Shift.all[i], place) }
 }
 
 proof fn safe_leg_is_permitted(drill: Drill, leg: Leg, survey: Survey) {

@@ -72,7 +72,6 @@ pub fn Roster.new(site: Site, targets: [Target], crew_count: Size, edit atlas: A
 
   while roster.best_offer(edit atlas) is some(offer) {
     invariant roster.is_sound(site.depot, atlas.survey) and roster.crews.size == crew_count
-    invariant identical(atlas.survey, old atlas.survey)
 
     roster.hand_out(offer)
   }

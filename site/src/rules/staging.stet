@@ -143,11 +143,12 @@ pub fn rank_sites(targets: [Target], survey: Survey) -> List<Site> {
 
   safe = Depot.all.filter(depot => survey.at(:depot(depot)).stays_open())
   sites = safe.map(depot => site_at(depot, targets, survey))
-  prove every depot: Depot { Depot.all[Int(depot)] == depot }
+
+  // These are only steps of the proof. They show that each safe depot has just one site.
   prove every depot: Depot { safe.has(depot) == survey.at(:depot(depot)).stays_open() }
   prove every depot: Depot { sites.any(site => site.depot == depot) == safe.has(depot) }
-  prove every j in 0..safe.size {
-    every i in 0..j { safe[i] != safe[j] }
+  prove every later in 0..safe.size {
+    every earlier in 0..later { safe[earlier] != safe[later] }
   }
 
   best_first(sites)
