@@ -145,13 +145,15 @@ fn landmarks(place: Place) -> List<Point> {
 // This is what the claims take for granted.
 test "any drill has a plan, and no minute is windier than its survey says" (
   stops: Stops,
+  off_grid: (u8, u8)?,
   error: ForecastError,
   limits: Limits,
   shift: Shift,
   place: Place,
 ) {
   set_time_limit(120s)
-  track = track_of(stops)
+  var track = track_of(stops)
+  if off_grid is some((x, y)) { track.move_to(1, Int(x) * 4, Int(y) * 3) }
   winds = Plan(Drill { track, error, limits }).survey.at(place).by_track[Int(shift)]
   (course, points) = (Course(track, shift, error), landmarks(place))
   for step, wind in winds {

@@ -1,5 +1,5 @@
 import ./closure { Closure }
-import ./samples { closed_until, exposure_to, westward }
+import ./samples { closed_until, westward }
 
 fn survey_along(y: Int, error: Int, limits: Limits = Limits {}) -> Survey {
   courses = Shift.all.map(shift => Course(westward(y), shift, error))
@@ -23,26 +23,6 @@ test "a ferry is closed while any of its route is at the ferries' own limit" {
 test "forecast error closes a depot that the forecast track misses" {
   expect survey_along(500, 0).at(:depot(:galang_works)).stays_open()
   expect survey_along(500, 40).at(:depot(:galang_works)).closing_track_count() == 1
-}
-
-test "no minute's wind is at the limit outside a closure, on a track that's bent and fast" (
-  x: u8,
-  y: u8,
-  hour: u8,
-  radius: u8,
-  place: Place,
-) {
-  var track = westward(400)
-  track.add_after(0, Int(x) * 4, Int(y) * 3)
-  track.set_hour(1, Int(hour) % 96)
-  track.set_radius(1, :south_west, radius)
-  course = Course(track, :left, 30)
-  exposure = exposure_to(winds_at(place, [course]))
-  for minute in 0..=96 * 60 {
-    if course.storm_at(minute).wind_at(place.position()) >= 60.0 {
-      expect exposure.is_closed_at(minute)
-    }
-  }
 }
 
 test "the forecast ends in the storm if any one place is closed in its last hour" {
