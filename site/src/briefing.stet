@@ -4,15 +4,17 @@ import ./rules/clock { hour_text }
 import ./rules/islands { places }
 import ./rules/plan { Drill, Plan }
 import ./rules/repairs { Repairs }
+import ./rules/verdict { Verdict }
 import ./rules/wind { Quadrant }
 import ./status { closure_text }
 import ./wording
 
 pub fn briefing(drill: Drill, plan: Plan) -> Text {
   repairs = Repairs(plan, drill.crew_count)
-  basis = if plan.choice_rank() is none { "recommended" } else { "chosen" }
+  verdict = Verdict(plan, drill.limits, () => repairs)
+  basis = if verdict.uses_choice() { "chosen" } else { "recommended" }
   sections = [
-    "TYPHOON DRILL BRIEFING (AN EXERCISE)\n\n{wording.headline(plan)}. {wording.reason(plan, drill)}",
+    "TYPHOON DRILL BRIEFING (AN EXERCISE)\n\n{wording.headline(plan)}. {wording.reason(verdict)}",
     section("The storm's waypoints", waypoints(drill)),
     section("Assumptions", assumptions(drill)),
     section(

@@ -11,7 +11,7 @@ import ./rules/track { Strength, Track, Waypoint }
 import ./steps {
   download_briefing, open_drill, open_repairs, pull, repairs_headline, saved_drill, verdict,
 }
-import ./wording { reason_of }
+import ./wording { reason_of, reason_with }
 
 const too_late =
   "The line's worst wind passes too late for a crew from here to arrive before the forecast ends."
@@ -78,7 +78,7 @@ fn Ending.drill(self) -> Drill {
 
 // The lines that the verdict says crews can't reach.
 fn denied(plan: Plan, drill: Drill) -> List<District> {
-  reason = wording.reason(plan, drill)
+  reason = reason_with(plan, drill)
   if not reason.contains("No site can reach") and not reason.contains("can't reach") { return [] }
   if reason.contains("reach a hardest-hit line") {
     plan.targets.map(target => target.district)

@@ -4,6 +4,7 @@ import extra/undo
 import ./rules/plan { Drill, Plan, fewest_crews }
 import ./rules/repairs { Repairs }
 import ./rules/scenarios { Scenario, scenario_of }
+import ./rules/verdict { Verdict }
 
 live saved = storage.slot(
   "drill",
@@ -21,8 +22,11 @@ pub live has_draft = @draft is not none
 pub live can_undo = @history.can_undo()
 pub live can_redo = @history.can_redo()
 
-// Planning the repairs would slow each move of a drag, so they're none until it ends.
-pub live repairs: Repairs? = if @is_reshaping { none } else { Repairs(@plan, @drill.crew_count) }
+// A live value is only worked out if it's read, and planning the repairs would slow each move of a
+// drag. So they're hidden until it ends, and the verdict only reads them when it has to.
+live planned_repairs = Repairs(@plan, @drill.crew_count)
+pub live repairs: Repairs? = if @is_reshaping { none } else { @planned_repairs }
+pub live verdict = Verdict(@plan, @drill.limits, () => @planned_repairs)
 live is_reshaping = @conditions != conditions_of(@saved.value)
 
 // A drill apart from its number of crews, whose slider shouldn't have the winds worked out again.

@@ -5,10 +5,11 @@ import ./rules/crew { Order, rest_hours }
 import ./rules/damage { Target }
 import ./rules/exposure { Exposure }
 import ./rules/journey { Journey, Link }
-import ./rules/plan { CrewCount, Drill, Plan }
-import ./rules/repairs { Repair, Repairs, first_hardest_hit_stint }
+import ./rules/plan { CrewCount, Plan }
+import ./rules/repairs { Repair, Repairs }
 import ./rules/survey { Survey }
 import ./rules/staging { Obstacle, Site, obstacle }
+import ./rules/verdict { Choice, Outlook, Verdict }
 
 pub fn headline(plan: Plan) -> Text {
   site = plan.staging_site() else return "No staging site is safe"
@@ -24,69 +25,63 @@ pub proof fn names_the_crews_base(plan: Plan, crew_count: CrewCount) {
 
 const still_stormy = "The forecast ends with the storm still over the islands"
 
-pub fn reason(plan: Plan, drill: Drill) -> Text {
-  limit = drill.limits.crews
-  ends_in_storm = plan.survey.ends_in_storm()
-  lead = standing_of_choice(plan)
-  site = plan.staging_site() else {
-    warning = if ends_in_storm { " {still_stormy}." } else { "" }
-    return "{lead}Every depot gets {limit} km/h or more on at least one tested track. Hold crews off the islands.{warning}"
+pub fn reason(verdict: Verdict) -> Text {
+  lead = choice_text(verdict.choice)
+  outlook = verdict.outlook else {
+    warning = if verdict.ends_in_storm { " {still_stormy}." } else { "" }
+    return "{lead}Every depot gets {verdict.limit} km/h or more on at least one tested track. Hold crews off the islands.{warning}"
   }
 
-  warning = if ends_in_storm {
+  warning = if verdict.ends_in_storm {
     " {still_stormy}, so a site that's safe until then may be hit later."
   } else {
     ""
   }
 
-  is_chosen = site.depot == plan.choice
-  outlook = if site.reached_count() == 0
-      and first_hardest_hit_stint(plan, drill.crew_count) is some(stint) {
-    roundabout_prospects(stint, is_chosen)
-  } else {
-    prospects(site, is_chosen: is_chosen)
-  }
-
-  "{lead}It stays below {limit} km/h on all {Shift.all.size} tested tracks and between them. {outlook}{warning}"
+  safety =
+    "It stays below {verdict.limit} km/h on all {Shift.all.size} tested tracks and between them."
+  "{lead}{safety} {outlook_text(outlook, verdict.uses_choice())}{warning}"
 }
 
-// What the reason begins with. It's empty if the chief has made no choice.
-fn standing_of_choice(plan: Plan) -> Text {
-  choice = plan.choice else return ""
-  if plan.choice_rank() is some(rank) { return "Your choice, ranked {rank} of {plan.sites.size}. " }
-  ruled_out = "Your choice, {choice.label}, is ruled out. "
-  first = plan.recommended() else return ruled_out
-  "{ruled_out}{first.depot.label} ranks first. "
+fn choice_text(choice: Choice) -> Text {
+  match choice {
+    :unmade => ""
+    :in_use(rank, site_count) => "Your choice, ranked {rank} of {site_count}. "
+    :ruled_out(depot, none) => "Your choice, {depot.label}, is ruled out. "
+    :ruled_out(depot, some(first)) =>
+      "Your choice, {depot.label}, is ruled out. {first.label} ranks first. "
+  }
 }
 
-fn prospects(site: Site, is_chosen: Bool = false) -> Text {
-  count = site.journeys.size
-  if count == 0 {
-    if is_chosen { return "No line is damaged." }
-    return "No line is damaged, so this is simply the calmest depot."
-  }
+// No site does better than the one that ranks first, but another may do better than a chosen one.
+fn outlook_text(outlook: Outlook, is_chosen: Bool) -> Text {
+  in_time = "a hardest-hit line before the forecast ends"
+  calmest = "so this is simply the calmest"
+  match outlook {
+    :no_damage if is_chosen => "No line is damaged."
+    :no_damage => "No line is damaged, {calmest} depot."
+    :direct(reached, line_count, last_arrives) => {
+      share = if reached == line_count { "" } else { "{reached} of " }
+      lines = if line_count == 1 {
+        "the one damaged line"
+      } else {
+        "the {line_count} hardest-hit lines"
+      }
 
-  latest = site.journeys.filter_map(journey => journey?.arrives()).max() else {
-    if is_chosen {
-      return "From here, crews can't reach a hardest-hit line before the forecast ends."
+      "Crews reach {share}{lines} by {hour_text(last_arrives)}."
     }
+    :roundabout(line, arrives) => {
+      denial = if is_chosen {
+        "From here, crews can't go straight to {in_time}."
+      } else {
+        "No crew can go straight from a site to {in_time}, {calmest}."
+      }
 
-    return "No site can reach a hardest-hit line before the forecast ends, so this is simply the calmest."
+      "{denial} One reaches {line.label()} from another repair by {hour_text(arrives)}."
+    }
+    :out_of_reach if is_chosen => "From here, crews can't reach {in_time}."
+    :out_of_reach => "No site can reach {in_time}, {calmest}."
   }
-
-  lines = if count == 1 { "the one damaged line" } else { "the {count} hardest-hit lines" }
-  share = if site.reached_count() == count { "" } else { "{site.reached_count()} of " }
-  "Crews reach {share}{lines} by {hour_text(latest)}."
-}
-
-fn roundabout_prospects(stint: Order, is_chosen: Bool) -> Text {
-  direct = if is_chosen {
-    "From here, crews can't go straight to a hardest-hit line before the forecast ends."
-  } else {
-    "No crew can go straight from a site to a hardest-hit line before the forecast ends, so this is simply the calmest."
-  }
-
-  "{direct} One reaches {stint.to().label()} from another repair by {hour_text(stint.starts)}."
 }
 
 pub fn average_text(site: Site, targets: [Target], survey: Survey) -> Text {

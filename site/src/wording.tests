@@ -1,9 +1,16 @@
 import ./rules/damage { hardest_hit }
 import ./rules/islands { Place }
+import ./rules/plan { Drill }
 import ./rules/samples { closed_until, drill_of, harmless_drill, no_safe_site_drill }
 import ./rules/scenarios { Scenario }
 import ./rules/staging { rank_sites }
 import ./steps { stays_below }
+
+pub fn reason_of(drill: Drill) -> Text { reason_with(Plan(drill), drill) }
+
+pub fn reason_with(plan: Plan, drill: Drill) -> Text {
+  reason(Verdict(plan, drill.limits, () => Repairs(plan, drill.crew_count)))
+}
 
 fn best_site(closures: [(Place, Int)]) -> Site {
   survey = closed_until(closures)
@@ -20,7 +27,7 @@ test "one damaged line is reached after a wait for its ferry" {
     (:district(:lomi), 10), (:ferry(:hinala_lomi), 14), (:ferry(:lomi_pandi), 14),
   ]
   site = best_site(closures)
-  expect prospects(site) == "Crews reach the one damaged line by Mon 18:00."
+  expect outlook_text(:direct(1, 1, 18), false) == "Crews reach the one damaged line by Mon 18:00."
   expect best_average(closures) == "Mon 18:00"
   expect site.journeys[0].map(itinerary) == some([
     ("Mon 10:00", "Drive to Galang, 1 h"),
@@ -33,15 +40,12 @@ test "no time is promised for a line whose ferries never reopen" {
   closures: List<(Place, Int)> = [
     (:district(:lomi), 10), (:ferry(:hinala_lomi), 96), (:ferry(:lomi_pandi), 96),
   ]
-  site = best_site(closures)
-  expect prospects(site)
+  expect outlook_text(:out_of_reach, false)
     == "No site can reach a hardest-hit line before the forecast ends, so this is simply the calmest."
   expect best_average(closures) == "No way through"
 }
 
 expect best_average([]) == ""
-
-pub fn reason_of(drill: Drill) -> Text { reason(Plan(drill), drill) }
 
 test "no ready-made storm is still over the islands when its forecast ends" {
   drill = drill_of(Scenario.all[each(0..Scenario.all.size)])

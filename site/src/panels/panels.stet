@@ -19,7 +19,7 @@ pub view Panels() {
     <div class="verdict" tabindex="-1" class.is-open={@is_safe} class.is-closed={not @is_safe}>
       <Icon name={if @is_safe { icons.shield_check } else { icons.triangle_alert }}/>
       <h2 aria-live="polite">{wording.headline(session.plan)}</h2>
-      <p>{wording.reason(session.plan, session.drill)}</p>
+      <p>{wording.reason(session.verdict)}</p>
       if session.plan.choice is not none {
         <button class="link follow" on.click={editing.stage_at(none)}>"Follow the ranking"</button>
       }

@@ -4,7 +4,6 @@ import ./clock { WeekHour, forecast_hours }
 import ./crew { Crew, Duty, Order }
 import ./damage { work_needed }
 import ./islands { District }
-import ./journey { fastest_to_each_district, links }
 import ./plan { CrewCount, Plan, fewest_crews }
 import ./roster { Roster, hours_worked, stays_clear }
 import ./staging { Site }
@@ -132,19 +131,3 @@ pub fn Repairs.work_left(self) -> Int {
 
 // Every journey leads to a stint, so this covers them too.
 pub fn Repairs.runs_past_forecast(self) -> Bool { @finish() > forecast_hours }
-
-// The first stint at a hardest-hit line within the forecast. A crew that's already out on another
-// repair can be near enough for one, even if no crew that waits at the site is.
-pub fn first_hardest_hit_stint(plan: Plan, crew_count: CrewCount) -> Order? {
-  site = try plan.staging_site()
-
-  // Planning the repairs would slow a drag, so that's skipped if closures keep every crew away.
-  ways = fastest_to_each_district(links, plan.survey, :depot(site.depot), 0, forecast_hours)
-  if plan.targets.all(target => ways[Int(target.district)] is none) { return none }
-
-  Repairs(plan, crew_count).crews
-    .flat_map(crew => crew.orders)
-    .filter(order => plan.targets.any(target => order.duty == :work(target.district)))
-    .filter(stint => stint.starts <= forecast_hours)
-    .min_by(stint => stint.starts)
-}
