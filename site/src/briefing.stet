@@ -4,6 +4,7 @@ import ./rules/clock { hour_text }
 import ./rules/islands { places }
 import ./rules/plan { Drill, Plan }
 import ./rules/repairs { Repairs }
+import ./rules/staging { find_summary }
 import ./rules/verdict { Verdict }
 import ./rules/wind { Quadrant }
 import ./status { closure_text }
@@ -17,12 +18,7 @@ pub fn briefing(drill: Drill, plan: Plan) -> Text {
     "TYPHOON DRILL BRIEFING (AN EXERCISE)\n\n{wording.headline(plan)}. {wording.reason(verdict)}",
     section("The storm's waypoints", waypoints(drill)),
     section("Assumptions", assumptions(drill)),
-    section(
-      "Safe sites, with average arrival",
-      plan.sites.map(
-        site => "{site.depot.label} {wording.average_text(site, plan.targets, plan.survey)}".trim()
-      ),
-    ),
+    section("Safe sites, with average arrival", sites(plan)),
     section("Journeys from the {basis} site", journeys(plan)),
     section("Repairs", [wording.repairs_headline(repairs)] + districts(repairs)),
     section("Crews' orders", orders(repairs)),
@@ -55,6 +51,13 @@ fn assumptions(drill: Drill) -> List<Text> {
     "Crews stop at {drill.limits.crews} km/h, and ferries at {drill.limits.ferries} km/h.",
     "The track may stray {drill.error} km a day to either side.",
   ]
+}
+
+fn sites(plan: Plan) -> List<Text> {
+  plan.sites.map(site => {
+    summary = find_summary(site, plan.targets, plan.survey)
+    "{site.depot.label} {wording.summary_text(summary)}".trim()
+  })
 }
 
 fn journeys(plan: Plan) -> List<Text> {

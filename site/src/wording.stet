@@ -7,8 +7,7 @@ import ./rules/exposure { Exposure }
 import ./rules/journey { Journey, Link }
 import ./rules/plan { CrewCount, Plan }
 import ./rules/repairs { Repair, Repairs }
-import ./rules/survey { Survey }
-import ./rules/staging { Obstacle, Site, obstacle }
+import ./rules/staging { Obstacle, Summary }
 import ./rules/verdict { Choice, Outlook, Verdict }
 
 pub fn headline(plan: Plan) -> Text {
@@ -84,15 +83,14 @@ fn outlook_text(outlook: Outlook, is_chosen: Bool) -> Text {
   }
 }
 
-pub fn average_text(site: Site, targets: [Target], survey: Survey) -> Text {
-  if site.journeys.is_empty() { return "" }
-  average = site.average_arrival() else {
-    is_cut_off = targets.any(target => obstacle(site.depot, target, survey) == :closure)
-    return if is_cut_off { "No way through" } else { "Not in time" }
+pub fn summary_text(summary: Summary) -> Text {
+  match summary {
+    :no_lines => ""
+    :average(minute, reached, line_count) if reached == line_count => minute_text(minute)
+    :average(minute, reached, line_count) => "{minute_text(minute)} ({reached} of {line_count})"
+    :reaches_none(:closure) => "No way through"
+    :reaches_none(:distance) => "Not in time"
   }
-
-  if site.reached_count() == site.journeys.size { return minute_text(average) }
-  "{minute_text(average)} ({site.reached_count()} of {site.journeys.size})"
 }
 
 pub fn arrival_text(journey: Journey?) -> Text {

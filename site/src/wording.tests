@@ -3,7 +3,7 @@ import ./rules/islands { Place }
 import ./rules/plan { Drill }
 import ./rules/samples { closed_until, drill_of, harmless_drill, no_safe_site_drill }
 import ./rules/scenarios { Scenario }
-import ./rules/staging { rank_sites }
+import ./rules/staging { Site, find_summary, rank_sites }
 import ./steps { stays_below }
 
 pub fn reason_of(drill: Drill) -> Text { reason_with(Plan(drill), drill) }
@@ -17,9 +17,9 @@ fn best_site(closures: [(Place, Int)]) -> Site {
   rank_sites(hardest_hit(survey), survey)[0]
 }
 
-fn best_average(closures: [(Place, Int)]) -> Text {
+fn best_summary(closures: [(Place, Int)]) -> Text {
   survey = closed_until(closures)
-  average_text(best_site(closures), hardest_hit(survey), survey)
+  summary_text(find_summary(best_site(closures), hardest_hit(survey), survey))
 }
 
 test "one damaged line is reached after a wait for its ferry" {
@@ -28,7 +28,7 @@ test "one damaged line is reached after a wait for its ferry" {
   ]
   site = best_site(closures)
   expect outlook_text(:direct(1, 1, 18), false) == "Crews reach the one damaged line by Mon 18:00."
-  expect best_average(closures) == "Mon 18:00"
+  expect best_summary(closures) == "Mon 18:00"
   expect site.journeys[0].map(itinerary) == some([
     ("Mon 10:00", "Drive to Galang, 1 h"),
     ("Mon 11:00", "Drive to Hinala, 2 h"),
@@ -42,10 +42,10 @@ test "no time is promised for a line whose ferries never reopen" {
   ]
   expect outlook_text(:out_of_reach, false)
     == "No site can reach a hardest-hit line before the forecast ends, so this is simply the calmest."
-  expect best_average(closures) == "No way through"
+  expect best_summary(closures) == "No way through"
 }
 
-expect best_average([]) == ""
+expect best_summary([]) == ""
 
 test "no ready-made storm is still over the islands when its forecast ends" {
   drill = drill_of(Scenario.all[each(0..Scenario.all.size)])

@@ -4,7 +4,7 @@ import ../inspection
 import ../rules/damage { Target }
 import ../rules/islands { Depot }
 import ../rules/journey { Journey }
-import ../rules/staging { Site, obstacle }
+import ../rules/staging { Site, find_summary, obstacle }
 import ../session
 import ../wording
 
@@ -61,6 +61,7 @@ view Targets() {
 view SiteRow(rank: Int, site: Site) {
   live is_shown = inspection.site?.depot == site.depot
   live is_chosen = session.plan.choice == site.depot
+  live summary = find_summary(site, session.plan.targets, session.plan.survey)
 
   // The list then follows the crews, so an undo opens the site that it brings back.
   fn stage_here() {
@@ -78,9 +79,7 @@ view SiteRow(rank: Int, site: Site) {
       <span class="rank">{rank}</span>
       <b>{site.depot.label}</b>
       <small>"peak {site.peak} km/h"</small>
-      <span class="average">
-        {wording.average_text(site, session.plan.targets, session.plan.survey)}
-      </span>
+      <span class="average">{wording.summary_text(@summary)}</span>
     </button>
     if @is_chosen { <ChoiceMark/> }
     if @is_shown {

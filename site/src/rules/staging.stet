@@ -57,6 +57,23 @@ pub fn obstacle(depot: Depot, target: Target, survey: Survey) -> Obstacle {
   if way is none { :distance } else { :closure }
 }
 
+// How a site's crews fare, all told. `minute` is their average arrival at the lines that they reach.
+pub type Summary =
+  | no_lines
+  | average(minute: Int, reached: Int, line_count: Int)
+  | reaches_none(Obstacle)
+
+// If the site reaches no line, this searches for journeys again, to see if a closure is to blame.
+pub fn find_summary(site: Site, targets: [Target], survey: Survey) -> Summary {
+  if targets.is_empty() { return :no_lines }
+  if site.average_arrival() is some(minute) {
+    return :average(minute, site.reached_count(), targets.size)
+  }
+
+  is_blocked = targets.any(target => obstacle(site.depot, target, survey) == :closure)
+  :reaches_none(if is_blocked { :closure } else { :distance })
+}
+
 // The site has its depot's peak, and for each target in turn, the fastest journey from its depot
 // that sets out once that target's worst wind is over, and arrives within the forecast.
 pub spec fn Site.serves(self, targets: [Target], survey: Survey) -> Bool {
