@@ -1,17 +1,13 @@
 // The chart, in layers from the sea up.
 import extra/zoomable { Zoomable }
-import ../inspection
 import ../rules/geometry { chart_height, chart_width }
 import ./crews
 import ./handles { Handles }
 import ./land
 import ./legend { Legend }
-import ./repair_crews
 import ./weather
 
 pub view Chart() {
-  live shows_repairs = inspection.panel == :repairs
-
   <div class="chart">
     <div class="room">
       <Zoomable class="frame" label="Chart" most={4.0} fills={true}>
@@ -26,9 +22,9 @@ pub view Chart() {
           <land.Land/>
           <weather.Tracks/>
           <weather.Winds/>
-          if @shows_repairs { <repair_crews.Routes/> } else { <crews.Routes/> }
+          <crews.Routes/>
           <land.Depots/>
-          if @shows_repairs { <repair_crews.Crews/> } else { <crews.Crews/> }
+          <crews.Crews/>
           <Handles/>
           <land.Labels/>
         </svg>

@@ -118,7 +118,7 @@ view Margins() {
     on.focus={pass_focus_on()}
   >
     for i, (handle, at) in @handles key i {
-      <g transform={moved_to(at)} data-tip={if handle is :bend(_) { some(bend_tip) } else { none }}>
+      <g transform={paths.moved_to(at)} data-tip={if handle is :bend(_) { some(bend_tip) } else { none }}>
         <circle class="margin" r="19"/>
       </g>
     }
@@ -131,13 +131,11 @@ fn grab(handle: Handle, event: PointerEvent) {
   editing.grab(handle, event, Point { x: scale, y: scale })
 }
 
-fn moved_to(at: Point) -> Text { "translate({at.x.round_to(1)} {at.y.round_to(1)})" }
-
 view Knob(handle: Handle, at: Point, children: view(), ...g) {
   <g
     class="knob"
     class.nearest={@nearest == handle}
-    transform={moved_to(at)}
+    transform={paths.moved_to(at)}
     on.pointerdown={grab(handle, event)}
     on.pointermove={editing.follow(event)}
     on.pointerup={editing.release(event)}

@@ -25,7 +25,7 @@ pub view Sea() {
   </g>
   for shape in island_shapes { <path class="shelf" d={shape}/> }
   for shape in island_shapes { <path class="shallows" d={shape}/> }
-  <g class="scale" transform="translate(1075 40)">
+  <g class="scale" transform={paths.moved_to(point(1075, 40))}>
     <path d="M0 -6V0H100V-6"/>
     <text x="50" y="-9">"100 km"</text>
   </g>
@@ -69,7 +69,7 @@ pub view Labels() {
     <g
       class="label is-{status_of(place).name}"
       data-place={district.name}
-      transform="translate({district.town.x} {district.town.y})"
+      transform={paths.moved_to(district.town)}
     >
       <text class="name" x={name.x} y={name.y}>{district.label}</text>
       <text class="time" x={time.x} y={time.y}>
@@ -93,7 +93,7 @@ view DepotMark(depot: Depot) {
     data-tip={tip(:depot(depot))}
     class.best={session.plan.staging_site()?.depot == depot}
     data-place={depot.name}
-    transform="translate({depot.position.x} {depot.position.y})"
+    transform={paths.moved_to(depot.position)}
   >
     <path d="M-11 11V-5L0 -14L11 -5V11Z"/>
     <text y="6">

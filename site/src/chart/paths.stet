@@ -1,4 +1,4 @@
-// Turns points into the text of SVG paths.
+// Turns points into the text of SVG paths and transforms.
 import ../rules/geometry { Point }
 
 pub fn line(points: [Point]) -> Text {
@@ -9,6 +9,8 @@ pub fn line(points: [Point]) -> Text {
 pub fn outline(points: [Point]) -> Text {
   if points.is_empty() { "" } else { line(points) + "Z" }
 }
+
+pub fn moved_to(at: Point) -> Text { "translate({at.x.round_to(1)} {at.y.round_to(1)})" }
 
 expect line([Point { x: 1.26, y: 2.5 }, Point { x: 3.5, y: 4.04 }]) == "M1.3 2.5L3.5 4"
 expect outline([]) == ""

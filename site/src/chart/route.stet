@@ -1,4 +1,4 @@
-// Where a journey goes on the chart, and where its crew is at any moment.
+// Where a journey goes on the chart, and where a crew is at any moment.
 import ../rules/clock { Minute }
 import ../rules/crew { Order }
 import ../rules/geometry { Point }
@@ -15,20 +15,13 @@ pub fn route(journey: Journey) -> List<Point> {
 }
 
 // It's none until the crew has set out.
-pub fn crew_position(journey: Journey, minute: Minute) -> Point? {
-  leg = try journey.legs.last_where(leg => leg.departs * 60 <= minute)
-  position_after(leg.link, minute - leg.departs * 60)
-}
-
-pub fn position_under(orders: [Order], minute: Minute) -> Point? {
+pub fn crew_position(orders: [Order], minute: Minute) -> Point? {
   order = try orders.last_where(order => order.starts * 60 <= minute)
-  :travel(link) = order.duty else return order.to().position()
-  position_after(link, minute - order.starts * 60)
-}
+  if order.duty is :travel(link) and minute < order.ends * 60 {
+    return part_way(points_of(link), F64(minute - order.starts * 60) / F64(order.hours() * 60))
+  }
 
-fn position_after(link: Link, minutes: Int) -> Point {
-  if minutes >= link.hours * 60 { return link.to.position() }
-  part_way(points_of(link), F64(minutes) / F64(link.hours * 60))
+  order.to().position()
 }
 
 fn part_way(points: [Point], share: F64) -> Point {

@@ -1,3 +1,4 @@
+import ../rules/crew { travel_order }
 import ../rules/geometry { point }
 import ../rules/journey { fastest, links }
 import ../rules/samples { closed_until }
@@ -14,10 +15,10 @@ test "a route takes a ferry's piers in the order that it sails" {
 }
 
 test "a crew drives, waits in town, sails and stays where it arrives" {
-  journey = emba_to_corvo()
-  expect crew_position(journey, 599) is none
-  expect crew_position(journey, 630) == point(920, 134)
-  expect crew_position(journey, 19 * 60) == point(900, 148)
-  expect crew_position(journey, 22 * 60) is some(at_sea) and 770.0 < at_sea.x < 848.0
-  expect crew_position(journey, 90 * 60) == point(705, 158)
+  orders = emba_to_corvo().legs.map(travel_order)
+  expect crew_position(orders, 599) is none
+  expect crew_position(orders, 630) == point(920, 134)
+  expect crew_position(orders, 19 * 60) == point(900, 148)
+  expect crew_position(orders, 22 * 60) is some(at_sea) and 770.0 < at_sea.x < 848.0
+  expect crew_position(orders, 90 * 60) == point(705, 158)
 }

@@ -1,10 +1,23 @@
 import test_tabs { BrowserTab, css, open_tab, wait }
-import ../steps { pull }
+import ../steps { open_westward, pull }
 
 with test_tabs
 
 fn crews_at(tab: BrowserTab, position: Str) -> List<Text> {
   tab.texts(css(".party[transform='translate({position})']"))
+}
+
+test "the shown site's crews are drawn along their routes once they've set out" {
+  tab = open_westward(650)
+  expect tab.attribute(css(".damaged.crew-1"), "data-place") == "osha"
+  expect tab.count(css(".route")) == 2 and tab.count(css(".truck")) == 0
+  expect tab.attribute(css(".route.crew-1"), "d")
+    == "M668 355L660 398L760 368L810 395L885 440L925 472L940 530L865 680L818 705L725 642"
+
+  tab.type("Time", "{51 * 60}")
+  expect tab.attribute(css(".truck"), "transform") == "translate(925 472)"
+  tab.click("Emba wharf")
+  expect tab.attribute(css(".route.crew-1"), "d")?.starts_with("M940 120L") == true
 }
 
 test "while the Repairs tab is open, the chart has each crew where its orders put it" {
