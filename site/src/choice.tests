@@ -25,7 +25,7 @@ fn staged_at(site: Str) -> BrowserTab {
 
 fn open_site(tab: BrowserTab) -> Text { tab.texts(css(".shown .site b")).join("|") }
 fn marked(tab: BrowserTab) -> Text { tab.texts(css("li:has(> .choice) b")).join("|") }
-fn highlighted(tab: BrowserTab) -> Text? { tab.attribute(css(".depot.best"), "data-place") }
+fn highlighted(tab: BrowserTab) -> Text? { tab.attribute(css(".depot.staging-site"), "data-place") }
 
 fn expect_as_ranked(tab: BrowserTab) {
   expect verdict(tab)

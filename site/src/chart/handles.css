@@ -5,8 +5,8 @@
 .margin { fill: transparent; }
 
 /* The focus ring can cross other handles, so a press goes through it. */
-.knob .face .target { fill: none; stroke: none; pointer-events: none; }
-.knob:focus-visible .face .target { stroke: var(--primary); stroke-width: 2.5; }
+.knob .face .focus-ring { fill: none; stroke: none; pointer-events: none; }
+.knob:focus-visible .face .focus-ring { stroke: var(--primary); stroke-width: 2.5; }
 
 text { text-anchor: middle; pointer-events: none; }
 .letter { fill: #07131f; font-size: 13px; font-weight: 750; }

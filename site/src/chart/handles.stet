@@ -118,7 +118,10 @@ view Margins() {
     on.focus={pass_focus_on()}
   >
     for i, (handle, at) in @handles key i {
-      <g transform={paths.moved_to(at)} data-tip={if handle is :bend(_) { some(bend_tip) } else { none }}>
+      <g
+        transform={paths.moved_to(at)}
+        data-tip={if handle is :bend(_) { some(bend_tip) } else { none }}
+      >
         <circle class="margin" r="19"/>
       </g>
     }
@@ -143,7 +146,7 @@ view Knob(handle: Handle, at: Point, children: view(), ...g) {
     ...
   >
     <g class="face">
-      <circle class="target" r="19"/>
+      <circle class="focus-ring" r="19"/>
       children()
     </g>
   </g>

@@ -65,7 +65,8 @@ fn drawn_handles(tab: BrowserTab, track: Track) -> List<(Handle, BoundingBox)> {
     + indexes.filter(i => track.can_add_after(i)).map(i => Handle.bend(i))
     + indexes.map(i => Handle.waypoint(i))
     + [0, 1, 3, 4, 2].map(i => Handle.timing(i))
-  shapes = ".radius path, .bend:not(.no-room) circle:not(.target), .waypoint circle:not(.target)"
+  shapes =
+    ".radius path, .bend:not(.no-room) circle:not(.focus-ring), .waypoint circle:not(.focus-ring)"
   boxes = [shapes, ".timing:not(.chosen)", ".timing.chosen"].flat_map(
     selector => tab.bounding_boxes(css(selector))
   )

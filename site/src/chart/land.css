@@ -40,8 +40,8 @@
 
 .depot path { fill: #0b1b2b; stroke: var(--tone); stroke-width: 2; stroke-linejoin: round; }
 .depot text { fill: var(--tone); font-size: 15px; font-weight: 700; text-anchor: middle; }
-.depot.best path { fill: var(--open); filter: drop-shadow(0 0 7px var(--open)); }
-.depot.best text { fill: #06201a; }
+.depot.staging-site path { fill: var(--open); filter: drop-shadow(0 0 7px var(--open)); }
+.depot.staging-site text { fill: #06201a; }
 .depot.inspected path { stroke: #fff; stroke-width: 3; }
 
 @media (max-width: 700px) {

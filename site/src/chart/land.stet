@@ -91,7 +91,7 @@ view DepotMark(depot: Depot) {
     place={:depot(depot)}
     class="depot"
     data-tip={tip(:depot(depot))}
-    class.best={session.plan.staging_site()?.depot == depot}
+    class.staging-site={session.plan.staging_site()?.depot == depot}
     data-place={depot.name}
     transform={paths.moved_to(depot.position)}
   >

@@ -6,7 +6,7 @@ with test_tabs
 
 // All that's drawn on the chart and could be mistaken for part of a label, or hide one.
 fn marks(tab: BrowserTab) -> List<BoundingBox> {
-  tab.bounding_boxes(css(".knob:not(.no-room) .face > :not(.target), .depot > path, .truck"))
+  tab.bounding_boxes(css(".knob:not(.no-room) .face > :not(.focus-ring), .depot > path, .truck"))
 }
 
 test "on a laptop, no handle is over Faro's time or Nuvo's name" {

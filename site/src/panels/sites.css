@@ -31,7 +31,7 @@ h3 small { font: inherit; }
   font-weight: 700;
 }
 
-.best .rank { background: var(--open); color: #06201a; }
+.ranks-first .rank { background: var(--open); color: #06201a; }
 
 .choice { padding: 0 0.45rem; border-radius: 1rem; background: var(--open); color: #06201a; font-size: 0.72rem; font-weight: 700; line-height: 1.3; }
 

@@ -69,7 +69,7 @@ view SiteRow(rank: Int, site: Site) {
     inspection.show_site(site.depot)
   }
 
-  <li class.shown={@is_shown} class.best={rank == 1} class.chosen={@is_chosen}>
+  <li class.shown={@is_shown} class.ranks-first={rank == 1} class.chosen={@is_chosen}>
     <button
       class="plain site"
       aria-label={site.depot.label}

@@ -34,7 +34,7 @@ test "the chart numbers the depots as the list does, and crosses out the rest" {
   tab = open_westward(650)
   expect tab.texts(css(".rank")) == ["1", "2", "3", "4", "5"]
   expect tab.texts(css(".depot text")) == ["5", "3", "2", "1", "4", "×", "×", "×"]
-  expect tab.attribute(css(".depot.best"), "data-place") == "galang_works"
+  expect tab.attribute(css(".depot.staging-site"), "data-place") == "galang_works"
 }
 
 test "a journey lists each drive, ferry and wait" {
@@ -59,7 +59,7 @@ test "another site's journeys can be shown, until it's ruled out" {
   expect tab.texts(css(".arrival"))[1] == "Wed 17:00"
   for _ in 0..11 { tab.press_in("Waypoint A", "shift+up") }
   expect tab.texts(css(".ruled-out b")).has("Emba wharf")
-  expect tab.count(css(".shown.best")) == 1
+  expect tab.count(css(".shown.ranks-first")) == 1
 }
 
 test "when no depot is safe, none is recommended" {
@@ -67,7 +67,7 @@ test "when no depot is safe, none is recommended" {
   expect tab.texts(css(".verdict h2")) == ["No staging site is safe"]
   expect tab.count(css(".verdict.is-closed")) == 1 and tab.count(css(".verdict.is-open")) == 0
   expect tab.count(css(".site")) == 0 and tab.count(css(".ruled-out li")) == 8
-  expect tab.count(css(".depot.best")) == 0
+  expect tab.count(css(".depot.staging-site")) == 0
 }
 
 test "a storm that stays at sea leaves the calmest depot first" {
@@ -124,7 +124,7 @@ test "once the staging site is opened again, the list opens wherever the next st
   tab.type("Storm", "Turning north")
   tab.click("Replace")
   expect tab.texts(css(".site b"))[1..].has("Galang works")
-  expect tab.count(css(".shown.best")) == 1
+  expect tab.count(css(".shown.ranks-first")) == 1
 }
 
 test "a crew waits for a worst wind that comes long after one that's nearly as bad" {
