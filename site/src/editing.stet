@@ -138,7 +138,9 @@ pub fn stage_at(choice: Depot?) {
   session.apply((edit drill) => drill.choice = choice)
 }
 
-fn pointer_position(event: PointerEvent) -> Point { Point { x: event.client_x, y: event.client_y } }
+pub fn pointer_position(event: PointerEvent) -> Point {
+  Point { x: event.client_x, y: event.client_y }
+}
 
 fn show_drag(handle: Handle, by: Point) {
   session.preview((edit drill) => drag(edit drill.track, handle, by))

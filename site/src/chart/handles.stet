@@ -3,8 +3,9 @@ import page
 import ../editing
 import ../rules/clock { hour_text }
 import ../rules/geometry { Point, chart_width }
-import ../rules/handle { Handle, bend_position, chart_handles, reach_position }
-import ../rules/wind { Quadrant, gale }
+import ../rules/handle { Handle, Placed, chart_handles }
+import ../rules/track { Track }
+import ../rules/wind { gale }
 import ../session
 import ./paths
 import ./weather { contour }
@@ -12,92 +13,114 @@ import ./weather { contour }
 const key_step = Point { x: 10.0, y: 10.0 }
 const bend_tip = "Drag to add a waypoint"
 
+live placed_handles =
+  chart_handles(session.drill.track, session.plan.course(:forecast), editing.chosen)
+
 // The handle that a press in the margins would grab, while the pointer is there.
 var nearest: Handle? = none
 
 pub view Handles() {
-  live track = session.drill.track
-
   <Margins/>
-  <Reach/>
-
-  // A bend that has no room is only hidden, since it may be the very one that's being dragged.
-  for index in 0..@track.waypoints.size - 1 {
-    <Knob
-      handle={:bend(index)}
-      at={bend_position(@track, session.plan.course(:forecast), index)}
-      class="bend"
-      class.no-room={not @track.can_add_after(index)}
-      aria-hidden="true"
-      data-tip={bend_tip}
-    >
-      <circle r="8"/>
-      <path d="M-4 0H4M0 -4V4"/>
-    </Knob>
-  }
-  for index, waypoint in @track.waypoints key index {
-    <Knob
-      handle={:waypoint(index)}
-      at={waypoint.eye()}
-      id="waypoint-{index}"
-      class="waypoint"
-      class.chosen={index == editing.chosen}
-      tabindex="0"
-      role="button"
-      aria-label="Waypoint {editing.letter(index)}"
-      on.keydown={editing.nudge(:waypoint(index), event, key_step)}
-      on.keydown.enter={editing.choose(index)}
-      on.keydown.delete={editing.remove_focused(index, event)}
-    >
-      <circle r="11"/>
-      <text class="letter" y="4.5">{editing.letter(index)}</text>
-      <text class="caption" y="30">{hour_text(waypoint.hour)}</text>
-    </Knob>
+  <path class="reach" d={contour(editing.waypoint.storm(), gale)}/>
+  for placed in @placed_handles key id_of(placed.handle) {
+    <Drawn placed={placed} track={session.drill.track}/>
   }
 }
 
-view Reach() {
-  live waypoint = editing.waypoint
-
-  <path class="reach" d={contour(@waypoint.storm(), gale)}/>
-  for quadrant in Quadrant.all {
-    radius = @waypoint.radius(quadrant)
-    end = reach_position(@waypoint, quadrant)
-    <path class="spoke" d={paths.line([@waypoint.eye(), end])}/>
-    <Knob
-      handle={:radius(editing.chosen, quadrant)}
-      at={end}
-      id="reach-{quadrant.name}"
-      class="radius"
-      tabindex="0"
-      role="button"
-      aria-label="Reach to the {quadrant.label}"
-      on.keydown={editing.nudge(:radius(editing.chosen, quadrant), event, key_step)}
-    >
-      <path d="M0 -10L10 0L0 10L-10 0Z"/>
-      <text class="caption" x={quadrant.east * 38.0} y={quadrant.south * 12.0 + 4.0}>
-        "{radius} km"
-      </text>
-    </Knob>
+// A diamond keeps its id, and so the focus, when another waypoint is chosen.
+fn id_of(handle: Handle) -> HtmlName {
+  match handle {
+    :radius(_, quadrant) => "reach-{quadrant.name}"
+    :bend(index) => "bend-{index}"
+    :waypoint(index) => "waypoint-{index}"
+    :timing(index) => "timing-{index}"
   }
+}
+
+view Drawn(placed: Placed, track: Track) {
+  match placed.handle {
+    :radius(_, quadrant) => {
+      <path class="spoke" d={paths.line([editing.waypoint.eye(), placed.at])}/>
+      <Knob
+        placed={placed}
+        class="radius"
+        tabindex="0"
+        role="button"
+        aria-label="Reach to the {quadrant.label}"
+        on.keydown={editing.nudge(placed.handle, event, key_step)}
+      >
+        <path d="M0 -10L10 0L0 10L-10 0Z"/>
+        <text class="caption" x={quadrant.east * 38.0} y={quadrant.south * 12.0 + 4.0}>
+          "{editing.waypoint.radius(quadrant)} km"
+        </text>
+      </Knob>
+    }
+    :bend(_) => {
+      <Knob placed={placed} class="bend" aria-hidden="true" data-tip={bend_tip}>
+        <circle r="8"/>
+        <path d="M-4 0H4M0 -4V4"/>
+      </Knob>
+    }
+    :waypoint(index) => {
+      <Knob
+        placed={placed}
+        class="waypoint"
+        class.chosen={index == editing.chosen}
+        tabindex="0"
+        role="button"
+        aria-label="Waypoint {editing.letter(index)}"
+        on.keydown={editing.nudge(placed.handle, event, key_step)}
+        on.keydown.enter={editing.choose(index)}
+        on.keydown.delete={editing.remove_focused(index, event)}
+      >
+        <circle r="11"/>
+        <text class="letter" y="4.5">{editing.letter(index)}</text>
+        <text class="caption" y="30">{hour_text(track.waypoints[index].hour)}</text>
+      </Knob>
+    }
+    :timing(_) => {}  // The timeline draws those.
+  }
+}
+
+// A hidden handle is still drawn, since it may be the very one that's being dragged.
+view Knob(placed: Placed, children: view(), ...g) {
+  <g
+    id={id_of(placed.handle)}
+    class="knob"
+    class.nearest={@nearest == placed.handle}
+    class.no-room={placed.is_hidden}
+    transform={paths.moved_to(placed.at)}
+    on.pointerdown={grab(placed.handle, event)}
+    on.pointermove={editing.follow(event)}
+    on.pointerup={editing.release(event)}
+    on.pointercancel={editing.release(event, keeps: false)}
+    ...
+  >
+    <g class="face">
+      <circle class="focus-ring" r="19"/>
+      children()
+    </g>
+  </g>
 }
 
 // A press that just misses grabs the nearest handle. These lie under all of the handles, so that
 // none can take a press that's on another.
 view Margins() {
-  live handles = chart_handles(session.drill.track, session.plan.course(:forecast), editing.chosen)
+  // A bend's margin lies lowest, so that its tip doesn't show beside another handle.
+  live shown =
+    @placed_handles.filter(placed => not placed.is_hidden).sorted_by(placed => not is_bend(placed))
 
   fn aim(event: PointerEvent) {
-    drawn = page.rect("#chart") else return
-    pixels = Point { x: event.client_x - drawn.x, y: event.client_y - drawn.y }
-    pointer = pixels * (F64(chart_width) / drawn.width)
-    @nearest = @handles.min_by(((_, at)) => (at - pointer).length())?.0
+    drawn = drawn_chart() else return
+    pointer = (editing.pointer_position(event) - drawn.corner) * drawn.km_per_pixel
+    @nearest = @shown.min_by(placed => (placed.at - pointer).length())?.handle
   }
 
+  // A bend takes no focus, so that goes to the waypoint that it adds.
   fn pass_focus_on() {
     match @nearest {
-      some(:radius(_, quadrant)) => Window.focus("reach-{quadrant.name}")
-      else => Window.focus("waypoint-{editing.chosen}")
+      some(handle) if handle is :radius(_, _) => Window.focus(id_of(handle))
+      else => Window.focus(id_of(:waypoint(editing.chosen)))
     }
   }
 
@@ -117,10 +140,10 @@ view Margins() {
     on.pointerleave={@nearest = none}
     on.focus={pass_focus_on()}
   >
-    for i, (handle, at) in @handles key i {
+    for i, placed in @shown key i {
       <g
-        transform={paths.moved_to(at)}
-        data-tip={if handle is :bend(_) { some(bend_tip) } else { none }}
+        transform={paths.moved_to(placed.at)}
+        data-tip={if is_bend(placed) { some(bend_tip) } else { none }}
       >
         <circle class="margin" r="19"/>
       </g>
@@ -128,26 +151,17 @@ view Margins() {
   </g>
 }
 
-fn grab(handle: Handle, event: PointerEvent) {
-  drawn = page.rect("#chart") else return
-  scale = F64(chart_width) / drawn.width
-  editing.grab(handle, event, Point { x: scale, y: scale })
+fn is_bend(placed: Placed) -> Bool { placed.handle is :bend(_) }
+
+// Where the chart is in the window, and how large, which a zoom changes too.
+data DrawnChart { corner: Point, km_per_pixel: F64 }
+
+fn drawn_chart() -> DrawnChart? {
+  box = try page.rect("#chart")
+  DrawnChart { corner: Point { x: box.x, y: box.y }, km_per_pixel: F64(chart_width) / box.width }
 }
 
-view Knob(handle: Handle, at: Point, children: view(), ...g) {
-  <g
-    class="knob"
-    class.nearest={@nearest == handle}
-    transform={paths.moved_to(at)}
-    on.pointerdown={grab(handle, event)}
-    on.pointermove={editing.follow(event)}
-    on.pointerup={editing.release(event)}
-    on.pointercancel={editing.release(event, keeps: false)}
-    ...
-  >
-    <g class="face">
-      <circle class="focus-ring" r="19"/>
-      children()
-    </g>
-  </g>
+fn grab(handle: Handle, event: PointerEvent) {
+  scale = drawn_chart()?.km_per_pixel else return
+  editing.grab(handle, event, Point { x: scale, y: scale })
 }

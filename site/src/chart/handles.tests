@@ -1,8 +1,10 @@
 import random
 import test_tabs { BoundingBox, BrowserTab, css, open_tab }
+import ../rules/handle { bend_position }
 import ../rules/plan { Drill }
 import ../rules/scenarios { Scenario }
 import ../rules/track { Radius, Track, Waypoint }
+import ../rules/wind { Quadrant }
 import ../steps { drag_on_chart, open_drill, open_westward, saved_drill }
 
 with test_tabs

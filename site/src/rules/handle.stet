@@ -21,24 +21,29 @@ pub fn bend_position(track: Track, forecast: Course, index: Size) -> Point {
   forecast.storm_at(halfway * 60).eye
 }
 
-pub fn reach_position(waypoint: Waypoint, quadrant: Quadrant) -> Point {
+fn reach_position(waypoint: Waypoint, quadrant: Quadrant) -> Point {
   waypoint.eye() + quadrant.axis() * F64(waypoint.radius(quadrant))
 }
 
-// Each handle that shows on the chart, and where it is.
-pub fn chart_handles(track: Track, forecast: Course, chosen: Size) -> List<(Handle, Point)> {
-  var handles = List<(Handle, Point)>()
-  for index in 0..track.waypoints.size {
-    if track.can_add_after(index) {
-      handles.push((:bend(index), bend_position(track, forecast, index)))
-    }
+// A handle on the chart. A bend is hidden if there's no room for another waypoint there.
+pub data Placed { handle: Handle, at: Point, is_hidden: Bool = false }
+
+// Every handle on the chart, from the bottom up. Only the chosen waypoint has those for its reach.
+pub fn chart_handles(track: Track, forecast: Course, chosen: Size) -> List<Placed> {
+  var handles = Quadrant.all.map(quadrant => Placed {
+    handle: :radius(chosen, quadrant),
+    at: reach_position(track.waypoints[chosen], quadrant),
+  })
+
+  for index in 0..track.waypoints.size - 1 {
+    at = bend_position(track, forecast, index)
+    handles.push(Placed { handle: :bend(index), at, is_hidden: not track.can_add_after(index) })
   }
 
-  for quadrant in Quadrant.all {
-    handles.push((:radius(chosen, quadrant), reach_position(track.waypoints[chosen], quadrant)))
+  for index, waypoint in track.waypoints {
+    handles.push(Placed { handle: :waypoint(index), at: waypoint.eye() })
   }
 
-  for index, waypoint in track.waypoints { handles.push((:waypoint(index), waypoint.eye())) }
   handles
 }
 
