@@ -23,7 +23,15 @@ view Page() {
   >
     <Header/>
     <main>
-      <section class="stage" aria-label="The storm's track">
+      // A handle only starts its drag, and has an on.pointermove so that it keeps the pointer. The
+      // rest of the drag bubbles up to here, from the chart and the timeline alike.
+      <section
+        class="stage"
+        aria-label="The storm's track"
+        on.pointermove={editing.follow(event)}
+        on.pointerup={editing.release(event)}
+        on.pointercancel={editing.release(event, keeps: false)}
+      >
         <Chart/>
         <div class="time"><Transport/></div>
       </section>

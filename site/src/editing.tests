@@ -21,6 +21,32 @@ test "dragging a waypoint moves it, as one step that can be undone and redone" {
   expect positions(tab) == [(1000, 200), (120, 400)]
 }
 
+fn let_go_over_the_panels(tab: BrowserTab) {
+  tab.pointer_down()
+  tab.point_at(css("aside"), 200.0, 20.0)
+  tab.pointer_up()
+}
+
+test "a drag from a handle or its margin can leave the stage, and be let go outside it" {
+  tab = open_westward(400)
+  tab.resize(1280, 720)
+  tab.point_at(css("#chart"), 120.0, each(400.0, 415.0))
+  let_go_over_the_panels(tab)
+  expect positions(tab)[1].0 == 1180
+  tab.hover("Timing and strength of B")
+  let_go_over_the_panels(tab)
+  expect saved_drill(tab).track.waypoints[1].strength == 280
+}
+
+test "one finger drags a handle while another rests on the sea" {
+  tab = open_westward(400)
+  tab.finger_down(css("#chart"), 100.0, 100.0, finger: 2)
+  tab.finger_down(css("#chart"), 1080.0, 400.0)
+  tab.finger_move(css("#chart"), 1080.0, 300.0)
+  tab.finger_up()
+  expect positions(tab)[0] == (1080, 300)
+}
+
 test "dragging a plus bends the track through a new waypoint" {
   tab = open_westward(400)
   drag_on_chart(tab, (600, 400), (640, 560))

@@ -54,9 +54,7 @@ view TimingKnob(index: Size, waypoint: Waypoint) {
     aria-label="Timing and strength of {editing.letter(index)}"
     aria-description="{hour_text(waypoint.hour)}, {waypoint.strength} km/h"
     on.pointerdown={grab(event)}
-    on.pointermove={editing.follow(event)}
-    on.pointerup={editing.release(event)}
-    on.pointercancel={editing.release(event, keeps: false)}
+    on.pointermove={}
     on.keydown={editing.nudge(:timing(index), event, point(1, -5))}
     on.keydown.enter={editing.choose(index)}
     on.keydown.delete={editing.remove_focused(index, event)}

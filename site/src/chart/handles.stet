@@ -91,9 +91,7 @@ view Knob(placed: Placed, children: view(), ...g) {
     class.no-room={placed.is_hidden}
     transform={paths.moved_to(placed.at)}
     on.pointerdown={grab(placed.handle, event)}
-    on.pointermove={editing.follow(event)}
-    on.pointerup={editing.release(event)}
-    on.pointercancel={editing.release(event, keeps: false)}
+    on.pointermove={}
     ...
   >
     <g class="face">
@@ -131,12 +129,7 @@ view Margins() {
       aim(event)
       if @nearest is some(handle) { grab(handle, event) }
     }
-    on.pointermove={
-      editing.follow(event)
-      aim(event)
-    }
-    on.pointerup={editing.release(event)}
-    on.pointercancel={editing.release(event, keeps: false)}
+    on.pointermove={aim(event)}
     on.pointerleave={@nearest = none}
     on.focus={pass_focus_on()}
   >
