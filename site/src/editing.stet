@@ -31,25 +31,61 @@ pub fn choose(index: Size) {
   playback.show_track(:forecast)
 }
 
+// Shows a change as the draft, or refuses it while a handle is held, since a drag has the drill to
+// itself. A draft starts from the saved drill, so this replaces that of a slider that's still held.
+fn begin(change: fn(edit Drill)) -> Bool {
+  if @held is not none { return false }
+
+  // A handle that vanishes while it's held is never let go, and would take this draft for its own.
+  @grip = none
+  session.preview(change)
+  true
+}
+
+// A key's or a button's change is saved at once, unless it's refused.
+fn save(change: fn(edit Drill)) -> Bool {
+  if not begin(change) { return false }
+  session.keep_draft()
+  true
+}
+
+// Saves a slider's draft, or drops it. grab, add_waypoint and stage_at call this first, since
+// another finger may still be on a slider. Its number is then kept, as its own step to undo.
+pub fn end_slide(keeps: Bool = true) {
+  if @held is none { end_draft(keeps) }
+}
+
+fn end_draft(keeps: Bool) {
+  if keeps { session.keep_draft() } else { session.drop_draft() }
+}
+
 pub fn grab(handle: Handle, event: PointerEvent, scale: Point) {
   event.stop_propagation()
-  if event.button != 0 or @held is not none { return }
-  session.keep_draft()
-  @grip = Grip { handle, pointer: event.id, start: pointer_position(event), scale }
-  show_drag(handle, Point {})
+  if event.button != 0 { return }
+  end_slide()
+  if begin((edit drill) => drag(edit drill.track, handle, Point {})) {
+    @grip = Grip { handle, pointer: event.id, start: pointer_position(event), scale }
+    choose(handle.waypoint_index())
+  }
 }
 
 pub fn follow(event: PointerEvent) {
   if @held is some(held) and held.pointer == event.id {
     moved = pointer_position(event) - held.start
-    show_drag(held.handle, Point { x: moved.x * held.scale.x, y: moved.y * held.scale.y })
+    by = Point { x: moved.x * held.scale.x, y: moved.y * held.scale.y }
+    session.preview((edit drill) => drag(edit drill.track, held.handle, by))
+    choose(held.handle.waypoint_index())
   }
 }
 
 pub fn release(event: PointerEvent, keeps: Bool = true) {
   if @grip?.pointer != event.id { return }
-  if keeps { session.keep_draft() } else { session.drop_draft() }
+  end_draft(keeps)
   @grip = none
+}
+
+pub fn pointer_position(event: PointerEvent) -> Point {
+  Point { x: event.client_x, y: event.client_y }
 }
 
 // An arrow key moves a handle as a short drag would. Shift makes it go five times as far.
@@ -64,20 +100,15 @@ pub fn nudge(handle: Handle, event: KeyEvent, step: Point) {
 
   event.prevent_default()
   event.stop_propagation()
-  if @held is not none { return }
-  show_drag(handle, if event.shift { way * 5.0 } else { way })
-  session.keep_draft()
+  save_drag(handle, if event.shift { way * 5.0 } else { way })
 }
 
-// A slider's change is shown as it moves, and kept when it's let go. It's ignored while another
-// finger holds a handle.
-pub fn slide(change: fn(edit Drill)) {
-  if @held is not none { return }
-
-  // A handle that vanishes while it's held is never let go, and would take this draft for its own.
-  @grip = none
-  session.preview(change)
+fn save_drag(handle: Handle, by: Point) {
+  if save((edit drill) => drag(edit drill.track, handle, by)) { choose(handle.waypoint_index()) }
 }
+
+// A slider's change is shown as it moves, and kept when it's let go.
+pub fn slide(change: fn(edit Drill)) { _ = begin(change) }
 
 pub fn slide_waypoint(change: fn(edit Track, Size)) {
   index = @chosen
@@ -85,39 +116,29 @@ pub fn slide_waypoint(change: fn(edit Track, Size)) {
   choose(index)
 }
 
-pub fn end_slide() {
-  if @held is none { session.keep_draft() }
-}
-
-pub fn cancel_slide() {
-  if @held is none { session.drop_draft() }
-}
-
 // A slider that's taken away or disabled while it's held is never let go.
 task cancel_lost_slide {
   restart on inspection.panel, @chosen
 
-  cancel_slide()
+  end_slide(keeps: false)
 }
 
 pub live can_add = session.drill.track.can_add_after(@chosen)
 pub live can_remove = not session.drill.track.is_end(@chosen)
 
 pub fn add_waypoint() {
-  if not @can_add or @held is not none { return }
-  session.keep_draft()
-  show_drag(:bend(@chosen), Point {})
-  session.keep_draft()
+  if not @can_add { return }
+  end_slide()
+  save_drag(:bend(@chosen), Point {})
 }
 
 pub fn remove_waypoint() {
-  if not @can_remove or @held is not none { return }
   index = @chosen
-  session.apply((edit drill) => drill.track.remove(index))
-  choose(index - 1)
+  if @can_remove and save((edit drill) => drill.track.remove(index)) { choose(index - 1) }
 }
 
 // A handle can have the focus without being chosen, and a key that's pressed on it is meant for it.
+// In mid-drag, the chosen waypoint has to stay the one that's dragged.
 pub fn remove_focused(index: Size, event: KeyEvent) {
   event.stop_propagation()
   if @held is not none { return }
@@ -125,7 +146,8 @@ pub fn remove_focused(index: Size, event: KeyEvent) {
   remove_waypoint()
 }
 
-// The chief's limits, forecast error, crews and chosen site stay as they are.
+// The chief's limits, forecast error, crews and chosen site stay as they are. This is the one edit
+// that a held handle doesn't refuse, and it ends the drag.
 pub fn load(scenario: Scenario) {
   session.apply((edit drill) => drill.track = scenario.track())
   choose(2)
@@ -133,16 +155,6 @@ pub fn load(scenario: Scenario) {
 
 // With none, the crews go back to following the ranking.
 pub fn stage_at(choice: Depot?) {
-  if @held is not none { return }
-  session.keep_draft()
-  session.apply((edit drill) => drill.choice = choice)
-}
-
-pub fn pointer_position(event: PointerEvent) -> Point {
-  Point { x: event.client_x, y: event.client_y }
-}
-
-fn show_drag(handle: Handle, by: Point) {
-  session.preview((edit drill) => drag(edit drill.track, handle, by))
-  choose(handle.waypoint_index())
+  end_slide()
+  _ = save((edit drill) => drill.choice = choice)
 }

@@ -25,7 +25,7 @@ pub view Slider(
       on.input={on.slide(value)}
       on.change={editing.end_slide()}
       on.pointerup={editing.end_slide()}
-      on.pointercancel={editing.cancel_slide()}
+      on.pointercancel={editing.end_slide(keeps: false)}
     />
     <span class="reading">{reading}</span>
   </label>

@@ -57,7 +57,8 @@ pub fn obstacle(depot: Depot, target: Target, survey: Survey) -> Obstacle {
   if way is none { :distance } else { :closure }
 }
 
-// How a site's crews fare, all told. `minute` is their average arrival at the lines that they reach.
+// How a site's crews fare, all told. `minute` is their average arrival at the lines that they
+// reach.
 pub type Summary =
   | no_lines
   | average(minute: Int, reached: Int, line_count: Int)
