@@ -30,7 +30,8 @@ fn let_go_over_the_panels(tab: BrowserTab) {
 test "a drag from a handle or its margin can leave the stage, and be let go outside it" {
   tab = open_westward(400)
   tab.resize(1280, 720)
-  tab.point_at(css("#chart"), 120.0, each(400.0, 415.0))
+  (x, y) = each((120.0, 400.0), (120.0, 415.0), (600.0, 400.0))
+  tab.point_at(css("#chart"), x, y)
   let_go_over_the_panels(tab)
   expect positions(tab)[1].0 == 1180
   tab.hover("Timing and strength of B")
