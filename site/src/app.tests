@@ -1,5 +1,5 @@
 import test_tabs { BoundingBox, BrowserTab, css, open_tab }
-import ./steps { is_inside }
+import ./steps { download_briefing, is_inside, repairs_headline }
 
 with test_tabs
 
@@ -8,6 +8,28 @@ test "the chart shows every district, ferry and depot" {
   expect tab.count(css(".district")) == 17
   expect tab.count(css(".ferry")) == 10
   expect tab.count(css(".depot[data-place]")) == 8
+}
+
+test "README.md's first drill goes just as it says" {
+  tab = open_tab("/")
+  expect tab.texts(css(".verdict h2")) == ["Stage crews at Pandi camp"]
+  expect tab.texts(css(".trip summary span"))
+    == ["To Faro", "Wed 21:00", "To Lomi", "Wed 01:00", "To Galang", "Wed 13:00"]
+
+  tab.click("Closing times")
+  cells = css("tbody :is(.place, .closes, .reopens)")
+  expect tab.texts(cells)[..3] == ["Lomi–Pandi ferry", "Mon 10:00", "Tue 13:00"]
+
+  tab.click("Waypoint C")
+  for _ in 0..2 { tab.press("shift+down") }
+  expect tab.texts(cells)[..3] == ["Lomi–Pandi ferry", "Mon 10:00", "Tue 16:00"]
+
+  expect repairs_headline(tab) == "With 6 crews, all power is back by Thu 23:00."
+  tab.type("Crews", "9")
+  expect repairs_headline(tab) == "With 9 crews, all power is back by Thu 19:00."
+
+  briefing = download_briefing(tab)
+  expect briefing.contains("C  Tue 14:00, at (750, 562)") and briefing.contains("\n  Crew 9\n")
 }
 
 test "the help opens and closes, and keeps the shortcuts to itself" {
